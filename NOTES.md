@@ -1,0 +1,9 @@
+# Notes
+
+## Rules that must always hold
+1. I never get two "on" edges or two "off" edges in a row from one input.
+2. An edge is dated from the first flicker of its burst, however late it's confirmed.
+3. A learned waiting time never leaves the limits that I set.
+4. One input's noise never affects an unrelated input.
+5. A change that holds still for my longest wait is never lost.
+6. Paired contacts are flagged when they disagree for too long, and not before.
