@@ -1,5 +1,10 @@
 # Notes
 
+## Open questions
+- Should two edges from one burst share a date? SPEC.md dates an edge from its burst's first flicker,
+  so they do. It happens when `eager` takes back a glitch, and when `integrate` follows an input
+  through noise that never stops. `confirmed_at` tells such edges apart.
+
 ## Rules that must always hold
 1. I never get two "on" edges or two "off" edges in a row from one input.
 2. An edge is dated from the first flicker of its burst, however late it's confirmed.

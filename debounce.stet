@@ -9,6 +9,7 @@ import ./core/event { add_in_order }
 import ./core/settings
 
 pub type Bit = settings.Bit
+pub type Method = settings.Method
 pub type Input = settings.Input
 pub type SetupError = settings.SetupError
 pub type Event = event.Event

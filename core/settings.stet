@@ -3,8 +3,18 @@
 // An input's position in a word, where 0 is the lowest bit.
 pub type Bit = Int where 0 <= it < 64
 
+// How a change is confirmed.
+//
+// - settle waits until the input has been still for its waiting time.
+// - integrate waits until the input has spent its waiting time longer at the new level than at the
+//   old one, so it gets through noise that never stops.
+// - eager confirms at the first flicker, and takes that back with a second edge if the burst ends
+//   where it began. It has no delay, but it reports every glitch.
+pub type Method = settle | integrate | eager
+
 pub data Input {
   bit: Bit,
+  method: Method = :settle,
   // Whether a 0 means on, as it does for a switch to ground with a pull-up resistor.
   is_active_low: Bool = false,
   // Keep this below the shortest real press or release, since a shorter one can pass for bounce.
