@@ -12,3 +12,10 @@
 4. One input's noise never affects an unrelated input.
 5. A change that holds still for my longest wait is never lost.
 6. Paired contacts are flagged when they disagree for too long, and not before.
+
+## Other rules
+- A deadline that falls exactly on a sample is met before that sample's word is read.
+- Events that are confirmed at the same time in one call come in the order that their inputs were
+  listed.
+- The first word is trusted. If it was read during a bounce, an edge soon corrects it.
+- A glitch can lengthen a wait, but never shortens it.

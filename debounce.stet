@@ -14,6 +14,8 @@ pub type Input = settings.Input
 pub type SetupError = settings.SetupError
 pub type Event = event.Event
 pub type Edge = event.Edge
+pub type Status = contact.Status
+pub type Burst = contact.Burst
 
 pub data TimeWentBack { latest: Duration, given: Duration }
 
@@ -57,6 +59,11 @@ pub fn Debouncer.update(edit self, now: Duration, word: u64) -> List<Event> fail
   }
 
   events
+}
+
+// Returns what's known about an input, or none if the bit isn't one.
+pub fn Debouncer.status(self, bit: Bit) -> Status? {
+  (try @contacts.first_where(contact => contact.input.bit == bit)).status()
 }
 
 fn earlier(first: Duration?, second: Duration?) -> Duration? {

@@ -1,14 +1,30 @@
 // Debounces one input. A Contact knows nothing of any other input.
 
 import ./event { Edge, Event }
+import ./learning
 import ./settings { Input }
 
-// A burst that may still get more flickers. It ends once the input has been still for its wait.
-data OpenBurst {
-  started_at: Duration,
-  last_flicker: Duration,
-  // How much of the wait had been served by the last flicker. Only `integrate` earns any.
-  credit: Duration = 0s,
+// A run of flickers, each closer to the one before than the input's waiting time.
+pub data Burst { started_at: Duration, last_flicker: Duration, flickers: Int }
+
+// Returns how long the contact bounced, which is 0 for a clean change.
+pub fn Burst.length(self) -> Duration { @last_flicker - @started_at }
+
+// Returns whether the burst left the input where it found it.
+pub fn Burst.is_glitch(self) -> Bool { @flickers % 2 == 0 }
+
+// What's known about one input, as of the latest sample.
+pub data Status {
+  // The level that was last reported.
+  is_on: Bool,
+  // Whether a burst is under way.
+  is_bouncing: Bool,
+  wait: Duration,
+  // The latest burst that has ended.
+  last_burst: Burst?,
+  // How many bursts have ended at a new level, and how many where they began.
+  changes: Int,
+  glitches: Int,
 }
 
 pub type Contact {
@@ -18,11 +34,17 @@ pub type Contact {
   // The level that was last reported.
   pub readonly is_on: Bool,
   pub readonly wait: Duration,
-  burst: OpenBurst? = none,
+  // The burst that's under way. It ends once the input has been still for its wait.
+  burst: Burst? = none,
+  // How much of the wait had been served by the last flicker. Only `integrate` earns any.
+  credit: Duration = 0s,
+  last_burst: Burst? = none,
+  changes: Int = 0,
+  glitches: Int = 0,
 }
 
 pub fn Contact.new(input: Input, is_on: Bool) -> Contact {
-  Contact { input, reads_on: is_on, is_on, wait: input.max_wait }
+  Contact { input, reads_on: is_on, is_on, wait: input.starting_wait() }
 }
 
 // Takes a reading. The one before it is taken to have held until now.
@@ -36,39 +58,66 @@ pub fn Contact.update(edit self, now: Duration, reads_on: Bool) -> List<Event> {
 // Returns the next time at which the contact changes if its reading doesn't.
 pub fn Contact.deadline(self) -> Duration? {
   burst = try @burst
-  burst.last_flicker + if @reads_on != @is_on { @wait - burst.credit } else { @wait }
+  burst.last_flicker + if @reads_on != @is_on { @wait - @credit } else { @wait }
+}
+
+pub fn Contact.status(self) -> Status {
+  Status {
+    is_on: @is_on,
+    is_bouncing: @burst is not none,
+    wait: @wait,
+    last_burst: @last_burst,
+    changes: @changes,
+    glitches: @glitches,
+  }
 }
 
 // Lets time pass with the reading unchanged.
 fn Contact.hold_until(edit self, now: Duration, edit events: List<Event>) {
   burst = @burst else return
   still_for = now - burst.last_flicker
-  needed = @wait - burst.credit
+  needed = @wait - @credit
   if @reads_on != @is_on and still_for >= needed {
     @confirm(burst.started_at, burst.last_flicker + needed, edit events)
   }
 
-  if still_for >= @wait { @burst = none }
+  if still_for >= @wait { @end_burst(burst) }
 }
 
 fn Contact.flicker(edit self, now: Duration, edit events: List<Event>) {
-  if edit @burst is some(burst) {
-    if @input.method is :integrate {
-      held = now - burst.last_flicker
-      burst.credit = if @reads_on != @is_on {
-        burst.credit + held
-      } else {
-        max(burst.credit - held, 0s)
-      }
-    }
+  if @burst is some(burst) { @extend_burst(burst, now) } else { @start_burst(now, edit events) }
+  @reads_on = not @reads_on
+}
 
-    burst.last_flicker = now
-  } else {
-    @burst = OpenBurst { started_at: now, last_flicker: now }
-    if @input.method is :eager { @confirm(now, now, edit events) }
+fn Contact.start_burst(edit self, now: Duration, edit events: List<Event>) {
+  if @last_burst is some(last) {
+    @wait = learning.after_pause(@input, @wait, now - last.last_flicker)
   }
 
-  @reads_on = not @reads_on
+  @burst = Burst { started_at: now, last_flicker: now, flickers: 1 }
+  if @input.method is :eager { @confirm(now, now, edit events) }
+}
+
+fn Contact.extend_burst(edit self, burst: Burst, now: Duration) {
+  if @input.method is :integrate {
+    held = now - burst.last_flicker
+    @credit = if @reads_on != @is_on { @credit + held } else { max(@credit - held, 0s) }
+  }
+
+  @burst = Burst { ..burst, last_flicker: now, flickers: burst.flickers + 1 }
+}
+
+fn Contact.end_burst(edit self, burst: Burst) {
+  @burst = none
+  @credit = 0s
+  @last_burst = burst
+  if burst.is_glitch() {
+    @glitches += 1
+    @wait = learning.after_glitch(@input, @wait, burst.length())
+  } else {
+    @changes += 1
+    @wait = learning.after_change(@input, @wait, burst.length())
+  }
 }
 
 fn Contact.confirm(

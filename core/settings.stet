@@ -17,12 +17,20 @@ pub data Input {
   method: Method = :settle,
   // Whether a 0 means on, as it does for a switch to ground with a pull-up resistor.
   is_active_low: Bool = false,
+  // Keep this above your polling interval, or a glitch in one sample can pass for a change.
+  min_wait: Duration = 2ms,
   // Keep this below the shortest real press or release, since a shorter one can pass for bounce.
   max_wait: Duration = 25ms,
+  // The wait to start from, such as one that an earlier run learned. With none, it's max_wait.
+  first_wait: Duration? = none,
 }
 
 // Returns this input's raw level in a word.
 pub fn Input.reads_on(self, word: u64) -> Bool { (((word >> @bit) & 1) == 1) != @is_active_low }
+
+pub fn Input.starting_wait(self) -> Duration { @first_wait else @max_wait }
+
+pub fn Input.has_valid_waits(self) -> Bool { 0s < @min_wait <= @starting_wait() <= @max_wait }
 
 pub type SetupError = repeated_bit(Bit) | bad_waits(Bit)
 
@@ -30,7 +38,7 @@ SetupError is Shown {
   fn text(self) -> Text {
     match self {
       :repeated_bit(bit) => "bit {bit} is listed as an input twice"
-      :bad_waits(bit) => "input {bit} needs 0 < max_wait"
+      :bad_waits(bit) => "input {bit} needs 0 < min_wait <= first_wait <= max_wait"
     }
   }
 }
@@ -38,6 +46,6 @@ SetupError is Shown {
 pub fn check_inputs(inputs: [Input]) fails SetupError {
   for index, input in inputs {
     if inputs[..index].any(other => other.bit == input.bit) { fail :repeated_bit(input.bit) }
-    if input.max_wait <= 0s { fail :bad_waits(input.bit) }
+    if not input.has_valid_waits() { fail :bad_waits(input.bit) }
   }
 }

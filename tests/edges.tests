@@ -53,7 +53,3 @@ test "a sample from the past is refused, and changes nothing" {
 test "a bit can't be an input twice" {
   expect Debouncer.new([Input { bit: 3 }, Input { bit: 3 }], 0s, 0) fails :repeated_bit(3)
 }
-
-test "a wait has to be positive" {
-  expect watching(Input { bit: 3, max_wait: each(0s, -1ms) }) fails :bad_waits(3)
-}

@@ -1,4 +1,4 @@
-import debounce { Bit, Debouncer, Edge, Event, Input }
+import debounce { Bit, Debouncer, Edge, Event, Input, Status }
 
 // Returns a debouncer for one input, whose bit is 0 at time 0.
 pub fn watching(input: Input) -> Debouncer { Debouncer.new([input], 0s, 0) }
@@ -7,6 +7,32 @@ pub fn watching(input: Input) -> Debouncer { Debouncer.new([input], 0s, 0) }
 pub fn feed(edit debouncer: Debouncer, samples: [(Int, u64)]) -> List<Event> {
   var events = List<Event>()
   for (ms, word) in samples { events.append(debouncer.update(ms * 1ms, word)) }
+  events
+}
+
+pub fn status_of(debouncer: Debouncer, bit: Bit = 0) -> Status {
+  debouncer.status(bit) else panic("the bit is an input")
+}
+
+// Changes bit 0 once in each of the next few seconds, with a bounce of a given length each way.
+pub fn operate(
+  edit debouncer: Debouncer,
+  count: Int,
+  on_bounce: Duration,
+  off_bounce: Duration,
+) -> List<Event> {
+  var events = List<Event>()
+  for _ in 0..count {
+    status = status_of(debouncer)
+    start = (status.changes + 1) * 1s
+    word: u64 = if status.is_on { 0 } else { 1 }
+    bounce = if status.is_on { off_bounce } else { on_bounce }
+    events.append(debouncer.update(start, word))
+    events.append(debouncer.update(start + bounce / 2, word ^ 1))
+    events.append(debouncer.update(start + bounce, word))
+    events.append(debouncer.update(start + 500ms, word))
+  }
+
   events
 }
 

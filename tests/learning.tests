@@ -1,0 +1,70 @@
+import debounce { Burst, Input, Method }
+import ./helpers { feed, on, operate, status_of, watching }
+
+test "each burst is measured once it has ended" {
+  var button = watching(Input { bit: 0, method: each(Method.all) })
+  _ = feed(edit button, [(100, 1), (101, 0), (103, 1)])
+  expect status_of(button).is_bouncing and status_of(button).last_burst is none
+
+  _ = feed(edit button, [(200, 0), (201, 1)])
+  expect status_of(button).last_burst
+    == Burst { started_at: 100ms, last_flicker: 103ms, flickers: 3 }
+
+  _ = button.update(300ms, 1)
+  status = status_of(button)
+  expect status.is_on and not status.is_bouncing and status.changes == 1 and status.glitches == 1
+  expect button.status(1) is none
+}
+
+test "the wait falls slowly to twice the bounce" {
+  var button = watching(Input { bit: 0, method: each(Method.all) })
+  _ = operate(edit button, 1, 4500us, 4500us)
+  expect status_of(button).wait == 23ms
+  _ = operate(edit button, 100, 4500us, 4500us)
+  expect status_of(button).wait == 9ms
+}
+
+test "the wait rises at once" {
+  var button = watching(Input { bit: 0, first_wait: 5ms })
+  _ = operate(edit button, 1, 8ms, 8ms)
+  expect status_of(button).wait == 16ms
+}
+
+test "the wait stops at its limits" {
+  var clean = watching(Input { bit: 0 }), rough = watching(Input { bit: 0, first_wait: 21ms })
+  _ = operate(edit clean, 100, 0s, 0s)
+  _ = operate(edit rough, 1, 40ms, 40ms)
+  expect status_of(clean).wait == 2ms and status_of(rough).wait == 25ms
+}
+
+test "a glitch can lengthen the wait, but not shorten it" {
+  var button = watching(Input { bit: 0, first_wait: 10ms })
+  _ = feed(edit button, [(100, 1), (101, 0), (200, 0)])
+  expect status_of(button).wait == 10ms
+  _ = feed(edit button, [(300, 1), (307, 0), (400, 0)])
+  expect status_of(button).wait == 14ms
+}
+
+test "a bounce whose pauses outlast the wait is still learned" {
+  var button = watching(Input { bit: 0, first_wait: 2ms })
+  expect feed(edit button, [(100, 1), (105, 0), (109, 1), (200, 1)]) == [on(0, 100ms, 102ms)]
+  expect status_of(button).wait == 10ms
+}
+
+test "clean presses as short as max_wait aren't taken for bounce" {
+  var button = watching(Input { bit: 0, first_wait: 2ms })
+  expect feed(edit button, [(100, 1), (125, 0), (150, 1), (175, 0), (200, 0)]).size == 4
+  expect status_of(button).wait == 2ms
+}
+
+test "waits have to be positive and in order" {
+  input = each(
+    Input { bit: 3, max_wait: 0s },
+    Input { bit: 3, max_wait: -1ms },
+    Input { bit: 3, min_wait: 0s },
+    Input { bit: 3, min_wait: 26ms },
+    Input { bit: 3, first_wait: 1ms },
+    Input { bit: 3, first_wait: 26ms },
+  )
+  expect watching(input) fails :bad_waits(3)
+}
