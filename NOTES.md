@@ -19,3 +19,5 @@
   listed.
 - The first word is trusted. If it was read during a bounce, an edge soon corrects it.
 - A glitch can lengthen a wait, but never shortens it.
+- A worn contact is cleared once its bounce is halfway back from its limit to its baseline.
+- Glitches are counted, but aren't taken for wear, since they may come from outside the contact.

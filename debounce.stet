@@ -11,9 +11,11 @@ import ./core/settings
 pub type Bit = settings.Bit
 pub type Method = settings.Method
 pub type Input = settings.Input
+pub type BounceTimes = settings.BounceTimes
 pub type SetupError = settings.SetupError
 pub type Event = event.Event
 pub type Edge = event.Edge
+pub type Fault = event.Fault
 pub type Status = contact.Status
 pub type Burst = contact.Burst
 

@@ -1,8 +1,9 @@
 // Debounces one input. A Contact knows nothing of any other input.
 
-import ./event { Edge, Event }
+import ./event { Edge, Event, Fault }
 import ./learning
-import ./settings { Input }
+import ./settings { BounceTimes, Input }
+import ./wear { Wear }
 
 // A run of flickers, each closer to the one before than the input's waiting time.
 pub data Burst { started_at: Duration, last_flicker: Duration, flickers: Int }
@@ -25,6 +26,10 @@ pub data Status {
   // How many bursts have ended at a new level, and how many where they began.
   changes: Int,
   glitches: Int,
+  // The median bounce of the last 15 changes each way, and what that's judged against.
+  recent_bounce: BounceTimes,
+  baseline: BounceTimes,
+  is_worn: Bool,
 }
 
 pub type Contact {
@@ -41,10 +46,17 @@ pub type Contact {
   last_burst: Burst? = none,
   changes: Int = 0,
   glitches: Int = 0,
+  wear: Wear,
 }
 
 pub fn Contact.new(input: Input, is_on: Bool) -> Contact {
-  Contact { input, reads_on: is_on, is_on, wait: input.starting_wait() }
+  Contact {
+    input,
+    reads_on: is_on,
+    is_on,
+    wait: input.starting_wait(),
+    wear: Wear.new(input.baseline),
+  }
 }
 
 // Takes a reading. The one before it is taken to have held until now.
@@ -69,6 +81,9 @@ pub fn Contact.status(self) -> Status {
     last_burst: @last_burst,
     changes: @changes,
     glitches: @glitches,
+    recent_bounce: @wear.recent(),
+    baseline: @wear.baseline(),
+    is_worn: @wear.is_worn(),
   }
 }
 
@@ -81,7 +96,7 @@ fn Contact.hold_until(edit self, now: Duration, edit events: List<Event>) {
     @confirm(burst.started_at, burst.last_flicker + needed, edit events)
   }
 
-  if still_for >= @wait { @end_burst(burst) }
+  if still_for >= @wait { @end_burst(burst, edit events) }
 }
 
 fn Contact.flicker(edit self, now: Duration, edit events: List<Event>) {
@@ -107,7 +122,8 @@ fn Contact.extend_burst(edit self, burst: Burst, now: Duration) {
   @burst = Burst { ..burst, last_flicker: now, flickers: burst.flickers + 1 }
 }
 
-fn Contact.end_burst(edit self, burst: Burst) {
+fn Contact.end_burst(edit self, burst: Burst, edit events: List<Event>) {
+  ended_at = burst.last_flicker + @wait
   @burst = none
   @credit = 0s
   @last_burst = burst
@@ -117,7 +133,16 @@ fn Contact.end_burst(edit self, burst: Burst) {
   } else {
     @changes += 1
     @wait = learning.after_change(@input, @wait, burst.length())
+    @judge_wear(burst.length(), ended_at, edit events)
   }
+}
+
+fn Contact.judge_wear(edit self, bounce: Duration, at: Duration, edit events: List<Event>) {
+  was_worn = @wear.is_worn()
+  @wear.record(@input, @is_on, bounce)
+  if @wear.is_worn() == was_worn { return }
+  fault = Fault.worn(@input.bit)
+  events.push(if was_worn { :cleared(fault, at) } else { :flagged(fault, at) })
 }
 
 fn Contact.confirm(

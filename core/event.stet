@@ -12,12 +12,25 @@ pub data Edge {
   confirmed_at: Duration,
 }
 
-pub type Event = edge(Edge)
+// A worn contact bounces for much longer than it used to.
+pub type Fault = worn(Bit)
+
+Fault is Shown {
+  fn text(self) -> Text {
+    match self {
+      :worn(bit) => "input {bit} is worn"
+    }
+  }
+}
+
+// A fault is flagged once when it appears, and cleared once when it goes, each with its time.
+pub type Event = edge(Edge) | flagged(Fault, Duration) | cleared(Fault, Duration)
 
 // Returns the time at which the event became certain.
 pub fn Event.confirmed_at(self) -> Duration {
   match self {
     :edge(edge) => edge.confirmed_at
+    :flagged(_, at) | :cleared(_, at) => at
   }
 }
 

@@ -12,6 +12,9 @@ pub type Bit = Int where 0 <= it < 64
 //   where it began. It has no delay, but it reports every glitch.
 pub type Method = settle | integrate | eager
 
+// How long a contact typically bounces in each direction, where that's known.
+pub data BounceTimes { turning_on: Duration? = none, turning_off: Duration? = none }
+
 pub data Input {
   bit: Bit,
   method: Method = :settle,
@@ -23,6 +26,12 @@ pub data Input {
   max_wait: Duration = 25ms,
   // The wait to start from, such as one that an earlier run learned. With none, it's max_wait.
   first_wait: Duration? = none,
+  // The contact's bounce when it was healthy. What's missing is learned from its first changes.
+  baseline: BounceTimes = BounceTimes {},
+  // The contact is worn once its typical bounce is over baseline * wear_factor + wear_margin.
+  wear_factor: Int = 2,
+  // Keep this at twice your polling interval or more, since no shorter bounce can be measured.
+  wear_margin: Duration = 2ms,
 }
 
 // Returns this input's raw level in a word.
@@ -32,13 +41,20 @@ pub fn Input.starting_wait(self) -> Duration { @first_wait else @max_wait }
 
 pub fn Input.has_valid_waits(self) -> Bool { 0s < @min_wait <= @starting_wait() <= @max_wait }
 
-pub type SetupError = repeated_bit(Bit) | bad_waits(Bit)
+fn Input.has_valid_wear_limits(self) -> Bool {
+  shortest_baseline = min(@baseline.turning_on else 0s, @baseline.turning_off else 0s)
+  @wear_factor >= 1 and @wear_margin >= 0s and shortest_baseline >= 0s
+}
+
+pub type SetupError = repeated_bit(Bit) | bad_waits(Bit) | bad_wear_limits(Bit)
 
 SetupError is Shown {
   fn text(self) -> Text {
     match self {
       :repeated_bit(bit) => "bit {bit} is listed as an input twice"
       :bad_waits(bit) => "input {bit} needs 0 < min_wait <= first_wait <= max_wait"
+      :bad_wear_limits(bit) =>
+        "input {bit} needs wear_factor >= 1, wear_margin >= 0 and baseline >= 0"
     }
   }
 }
@@ -47,5 +63,6 @@ pub fn check_inputs(inputs: [Input]) fails SetupError {
   for index, input in inputs {
     if inputs[..index].any(other => other.bit == input.bit) { fail :repeated_bit(input.bit) }
     if not input.has_valid_waits() { fail :bad_waits(input.bit) }
+    if not input.has_valid_wear_limits() { fail :bad_wear_limits(input.bit) }
   }
 }

@@ -43,3 +43,7 @@ pub fn on(bit: Bit, started_at: Duration, confirmed_at: Duration) -> Event {
 pub fn off(bit: Bit, started_at: Duration, confirmed_at: Duration) -> Event {
   :edge(Edge { bit, is_on: false, started_at, confirmed_at })
 }
+
+pub fn without_edges(events: [Event]) -> List<Event> {
+  events.filter(event => event is not :edge(_))
+}

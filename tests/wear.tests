@@ -1,0 +1,57 @@
+import debounce { BounceTimes, Input, Method }
+import ./helpers { operate, status_of, watching, without_edges }
+
+const healthy = BounceTimes { turning_on: 2ms, turning_off: 1ms }
+
+test "the baseline is learned from the first 15 changes each way" {
+  var button = watching(Input { bit: 0 })
+  _ = operate(edit button, 28, 2ms, 1ms)
+  expect status_of(button).baseline == BounceTimes {}
+  _ = operate(edit button, 2, 2ms, 1ms)
+  expect status_of(button).baseline == healthy
+
+  _ = operate(edit button, 30, 3ms, 2ms)
+  expect status_of(button).baseline == healthy
+  expect status_of(button).recent_bounce == BounceTimes { turning_on: 3ms, turning_off: 2ms }
+}
+
+test "a contact is flagged once, when most of its recent changes one way are over the limit" {
+  var button = watching(Input { bit: 0, method: each(Method.all), min_wait: 25ms })
+  _ = operate(edit button, 30, 2ms, 1ms)
+  expect without_edges(operate(edit button, 14, 2ms, 5ms)) == []
+  expect without_edges(operate(edit button, 100, 2ms, 5ms)) == [:flagged(:worn(0), 46s + 30ms)]
+  expect status_of(button).is_worn
+}
+
+test "wear that creeps in is flagged too" {
+  var button = watching(Input { bit: 0 })
+  for step in 0..500 { _ = operate(edit button, 2, 2ms + step * 10us, 1ms) }
+  expect status_of(button).is_worn
+}
+
+test "a bounce that's exactly at the limit isn't wear" {
+  var button = watching(Input { bit: 0, baseline: healthy, wear_factor: 3, wear_margin: 1ms })
+  expect without_edges(operate(edit button, 60, 7ms, 4ms)) == []
+}
+
+test "a contact that has always bounced a lot isn't getting worse" {
+  var button = watching(Input { bit: 0 })
+  expect without_edges(operate(edit button, 100, 40ms, 0s)) == []
+}
+
+test "a saved baseline finds wear from before a restart, which clears halfway back" {
+  var button = watching(Input { bit: 0, min_wait: 25ms, baseline: healthy })
+  expect without_edges(operate(edit button, 30, 7ms, 1ms)) == [:flagged(:worn(0), 29s + 32ms)]
+  expect without_edges(operate(edit button, 30, 4001us, 1ms)) == []
+  expect without_edges(operate(edit button, 30, 4ms, 1ms)) == [:cleared(:worn(0), 75s + 29ms)]
+}
+
+test "limits that would flag a healthy contact are refused" {
+  input = each(
+    Input { bit: 3, wear_factor: 0 },
+    Input { bit: 3, wear_margin: -1us },
+    Input { bit: 3, baseline: BounceTimes { turning_on: -1us } },
+    Input { bit: 3, baseline: BounceTimes { turning_off: -1us } },
+  )
+  expect watching(input) fails :bad_wear_limits(3)
+}
