@@ -30,6 +30,7 @@ pub data Status {
   recent_bounce: BounceTimes,
   baseline: BounceTimes,
   is_worn: Bool,
+  is_chattering: Bool,
 }
 
 pub type Contact {
@@ -84,7 +85,12 @@ pub fn Contact.status(self) -> Status {
     recent_bounce: @wear.recent(),
     baseline: @wear.baseline(),
     is_worn: @wear.is_worn(),
+    is_chattering: @is_chattering(),
   }
+}
+
+fn Contact.is_chattering(self) -> Bool {
+  @burst is some(burst) and burst.length() > @input.max_burst
 }
 
 // Lets time pass with the reading unchanged.
@@ -100,7 +106,12 @@ fn Contact.hold_until(edit self, now: Duration, edit events: List<Event>) {
 }
 
 fn Contact.flicker(edit self, now: Duration, edit events: List<Event>) {
-  if @burst is some(burst) { @extend_burst(burst, now) } else { @start_burst(now, edit events) }
+  if @burst is some(burst) {
+    @extend_burst(burst, now, edit events)
+  } else {
+    @start_burst(now, edit events)
+  }
+
   @reads_on = not @reads_on
 }
 
@@ -113,17 +124,20 @@ fn Contact.start_burst(edit self, now: Duration, edit events: List<Event>) {
   if @input.method is :eager { @confirm(now, now, edit events) }
 }
 
-fn Contact.extend_burst(edit self, burst: Burst, now: Duration) {
+fn Contact.extend_burst(edit self, burst: Burst, now: Duration, edit events: List<Event>) {
   if @input.method is :integrate {
     held = now - burst.last_flicker
     @credit = if @reads_on != @is_on { @credit + held } else { max(@credit - held, 0s) }
   }
 
+  was_chattering = @is_chattering()
   @burst = Burst { ..burst, last_flicker: now, flickers: burst.flickers + 1 }
+  if @is_chattering() and not was_chattering { events.push(:flagged(:chattering(@input.bit), now)) }
 }
 
 fn Contact.end_burst(edit self, burst: Burst, edit events: List<Event>) {
   ended_at = burst.last_flicker + @wait
+  if @is_chattering() { events.push(:cleared(:chattering(@input.bit), ended_at)) }
   @burst = none
   @credit = 0s
   @last_burst = burst

@@ -12,13 +12,14 @@ pub data Edge {
   confirmed_at: Duration,
 }
 
-// A worn contact bounces for much longer than it used to.
-pub type Fault = worn(Bit)
+// A worn contact bounces for much longer than it used to, and a chattering one won't hold still.
+pub type Fault = worn(Bit) | chattering(Bit)
 
 Fault is Shown {
   fn text(self) -> Text {
     match self {
       :worn(bit) => "input {bit} is worn"
+      :chattering(bit) => "input {bit} is chattering"
     }
   }
 }

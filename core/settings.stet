@@ -32,6 +32,8 @@ pub data Input {
   wear_factor: Int = 2,
   // Keep this at twice your polling interval or more, since no shorter bounce can be measured.
   wear_margin: Duration = 2ms,
+  // The contact is chattering while a burst goes on for longer than this.
+  max_burst: Duration = 1s,
 }
 
 // Returns this input's raw level in a word.
@@ -46,13 +48,14 @@ fn Input.has_valid_wear_limits(self) -> Bool {
   @wear_factor >= 1 and @wear_margin >= 0s and shortest_baseline >= 0s
 }
 
-pub type SetupError = repeated_bit(Bit) | bad_waits(Bit) | bad_wear_limits(Bit)
+pub type SetupError = repeated_bit(Bit) | bad_waits(Bit) | bad_wear_limits(Bit) | bad_max_burst(Bit)
 
 SetupError is Shown {
   fn text(self) -> Text {
     match self {
       :repeated_bit(bit) => "bit {bit} is listed as an input twice"
       :bad_waits(bit) => "input {bit} needs 0 < min_wait <= first_wait <= max_wait"
+      :bad_max_burst(bit) => "input {bit} needs max_burst >= 0"
       :bad_wear_limits(bit) =>
         "input {bit} needs wear_factor >= 1, wear_margin >= 0 and baseline >= 0"
     }
@@ -64,5 +67,6 @@ pub fn check_inputs(inputs: [Input]) fails SetupError {
     if inputs[..index].any(other => other.bit == input.bit) { fail :repeated_bit(input.bit) }
     if not input.has_valid_waits() { fail :bad_waits(input.bit) }
     if not input.has_valid_wear_limits() { fail :bad_wear_limits(input.bit) }
+    if input.max_burst < 0s { fail :bad_max_burst(input.bit) }
   }
 }

@@ -1,5 +1,5 @@
 import debounce { BounceTimes, Input, Method }
-import ./helpers { operate, status_of, watching, without_edges }
+import ./helpers { feed, on, operate, status_of, watching, without_edges }
 
 const healthy = BounceTimes { turning_on: 2ms, turning_off: 1ms }
 
@@ -54,4 +54,17 @@ test "limits that would flag a healthy contact are refused" {
     Input { bit: 3, baseline: BounceTimes { turning_off: -1us } },
   )
   expect watching(input) fails :bad_wear_limits(3)
+}
+
+test "a contact that won't hold still is flagged until it does" {
+  var button = watching(Input { bit: 0 })
+  flickers = List.filled_by(201, index => (index * 10, u64(1 - index % 2)))
+  expect feed(edit button, flickers) == [:flagged(:chattering(0), 1010ms)]
+  expect status_of(button).is_chattering
+  expect button.update(3s, 1) == [on(0, 0s, 2025ms), :cleared(:chattering(0), 2025ms)]
+  expect not status_of(button).is_chattering
+}
+
+test "a negative max_burst is refused" {
+  expect watching(Input { bit: 3, max_burst: -1us }) fails :bad_max_burst(3)
 }
