@@ -12,14 +12,16 @@ pub data Edge {
   confirmed_at: Duration,
 }
 
-// A worn contact bounces for much longer than it used to, and a chattering one won't hold still.
-pub type Fault = worn(Bit) | chattering(Bit)
+// A worn contact bounces for much longer than it used to, and a chattering one won't hold still. A
+// disagreeing pair has been out of step for its timeout.
+pub type Fault = worn(Bit) | chattering(Bit) | disagreeing(Bit, Bit)
 
 Fault is Shown {
   fn text(self) -> Text {
     match self {
       :worn(bit) => "input {bit} is worn"
       :chattering(bit) => "input {bit} is chattering"
+      :disagreeing(first, second) => "inputs {first} and {second} disagree"
     }
   }
 }

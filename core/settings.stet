@@ -48,7 +48,35 @@ fn Input.has_valid_wear_limits(self) -> Bool {
   @wear_factor >= 1 and @wear_margin >= 0s and shortest_baseline >= 0s
 }
 
-pub type SetupError = repeated_bit(Bit) | bad_waits(Bit) | bad_wear_limits(Bit) | bad_max_burst(Bit)
+// Two redundant contacts should be the same, and the two sides of a changeover switch opposite.
+pub type Relation = same | opposite
+
+// Two inputs that move together.
+pub data Pair {
+  first: Bit,
+  second: Bit,
+  should_be: Relation,
+  // The pair is flagged once its reported levels have disagreed for this long. Allow for one
+  // contact's bounce and max_wait, since the other may be confirmed that much sooner.
+  timeout: Duration,
+}
+
+pub fn Pair.agrees(self, first_is_on: Bool, second_is_on: Bool) -> Bool {
+  match @should_be {
+    :same => first_is_on == second_is_on
+    :opposite => first_is_on != second_is_on
+  }
+}
+
+pub type SetupError =
+  | repeated_bit(Bit)
+  | bad_waits(Bit)
+  | bad_wear_limits(Bit)
+  | bad_max_burst(Bit)
+  | not_an_input(Bit)
+  | paired_with_itself(Bit)
+  | repeated_pair(Bit, Bit)
+  | bad_timeout(Bit, Bit)
 
 SetupError is Shown {
   fn text(self) -> Text {
@@ -58,6 +86,10 @@ SetupError is Shown {
       :bad_max_burst(bit) => "input {bit} needs max_burst >= 0"
       :bad_wear_limits(bit) =>
         "input {bit} needs wear_factor >= 1, wear_margin >= 0 and baseline >= 0"
+      :not_an_input(bit) => "bit {bit} is in a pair, but isn't an input"
+      :paired_with_itself(bit) => "input {bit} is paired with itself"
+      :repeated_pair(first, second) => "inputs {first} and {second} are paired twice"
+      :bad_timeout(first, second) => "the pair of inputs {first} and {second} needs timeout > 0"
     }
   }
 }
@@ -69,4 +101,21 @@ pub fn check_inputs(inputs: [Input]) fails SetupError {
     if not input.has_valid_wear_limits() { fail :bad_wear_limits(input.bit) }
     if input.max_burst < 0s { fail :bad_max_burst(input.bit) }
   }
+}
+
+pub fn check_pairs(pairs: [Pair]) fails SetupError {
+  for index, pair in pairs {
+    (first, second) = (pair.first, pair.second)
+    if first == second { fail :paired_with_itself(first) }
+    if pair.timeout <= 0s { fail :bad_timeout(first, second) }
+
+    // A fault names a pair by its bits, so one pair's clearing would hide the other's flag.
+    if pairs[..index].any(other => other.first == first and other.second == second) {
+      fail :repeated_pair(first, second)
+    }
+  }
+}
+
+pub fn find_input(inputs: [Input], bit: Bit) -> Input fails SetupError {
+  inputs.first_where(input => input.bit == bit) else fail :not_an_input(bit)
 }

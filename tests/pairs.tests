@@ -1,0 +1,63 @@
+import debounce { Debouncer, Input, Pair, Relation }
+import ./helpers { feed, on, without_edges }
+
+const inputs = [Input { bit: 0, min_wait: 25ms }, Input { bit: 1, min_wait: 25ms }]
+const pair = Pair { first: 0, second: 1, should_be: :same, timeout: 100ms }
+
+fn paired(should_be: Relation, word: u64) -> Debouncer {
+  Debouncer.new(inputs, 0s, word, [Pair { ..pair, should_be }])
+}
+
+test "contacts may move a little apart" {
+  var door = paired(:same, 0b00), changeover = paired(:opposite, 0b10)
+  expect without_edges(feed(edit door, [(0, 0b01), (99, 0b11), (900, 0b11)])) == []
+  expect without_edges(feed(edit changeover, [(0, 0b00), (99, 0b01), (900, 0b01)])) == []
+}
+
+test "a pair is flagged at its timeout, and cleared when it agrees again" {
+  var door = paired(:same, 0b00)
+  expect feed(edit door, [(0, 0b01), (124, 0b01)]) == [on(0, 0s, 25ms)]
+  expect door.next_deadline == 125ms and door.faults() == []
+  expect door.update(125ms, 0b01) == [:flagged(:disagreeing(0, 1), 125ms)]
+  expect door.next_deadline is none and door.faults() == [:disagreeing(0, 1)]
+
+  events = feed(edit door, [(500, 0b11), (900, 0b11)])
+  expect events == [on(1, 500ms, 525ms), :cleared(:disagreeing(0, 1), 525ms)]
+  expect door.faults() == []
+}
+
+test "a disagreement that timed out and ended between two samples is still reported" {
+  var door = paired(:same, 0b00)
+  _ = feed(edit door, [(0, 0b01), (110, 0b11)])
+  expect door.update(1s, 0b11) == [
+    :flagged(:disagreeing(0, 1), 125ms),
+    on(1, 110ms, 135ms),
+    :cleared(:disagreeing(0, 1), 135ms),
+  ]
+}
+
+test "a pair that disagrees from the start is flagged" {
+  var changeover = paired(:opposite, 0b00)
+  expect changeover.next_deadline == 100ms
+  expect changeover.update(1s, 0b00) == [:flagged(:disagreeing(0, 1), 100ms)]
+}
+
+test "a glitch on a stuck contact doesn't put off the flag" {
+  var door = paired(:same, 0b01)
+  events = feed(edit door, [(90, 0b11), (91, 0b01), (100, 0b01)])
+  expect events == [:flagged(:disagreeing(0, 1), 100ms)]
+}
+
+test "shorted contacts that move at the same instant never agree" {
+  var changeover = paired(:opposite, 0b00)
+  events = feed(edit changeover, [(50, 0b11), (200, 0b00), (900, 0b00)])
+  expect without_edges(events) == [:flagged(:disagreeing(0, 1), 100ms)]
+}
+
+test "a pair needs two different inputs and a timeout, and can't be repeated" {
+  expect Debouncer.new(inputs, 0s, 0, [Pair { ..pair, first: 7 }]) fails :not_an_input(7)
+  expect Debouncer.new(inputs, 0s, 0, [Pair { ..pair, second: 7 }]) fails :not_an_input(7)
+  expect Debouncer.new(inputs, 0s, 0, [Pair { ..pair, second: 0 }]) fails :paired_with_itself(0)
+  expect Debouncer.new(inputs, 0s, 0, [Pair { ..pair, timeout: 0s }]) fails :bad_timeout(0, 1)
+  expect Debouncer.new(inputs, 0s, 0, [pair, pair]) fails :repeated_pair(0, 1)
+}
