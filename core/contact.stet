@@ -166,5 +166,6 @@ fn Contact.confirm(
   edit events: List<Event>,
 ) {
   @is_on = not @is_on
+  @credit = 0s
   events.push(:edge(Edge { bit: @input.bit, is_on: @is_on, started_at, confirmed_at }))
 }
