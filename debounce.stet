@@ -5,7 +5,7 @@
 pub module
 
 import ./core/contact { Contact }
-import ./core/event { add_in_order }
+import ./core/event { events_of, is_in_order, merge }
 import ./core/pair_watch { PairWatch }
 import ./core/settings
 
@@ -38,6 +38,11 @@ pub type Debouncer {
   // set a timer for this time, and sample then too. It's none if there's nothing to wait for.
   pub readonly next_deadline: Duration?,
 }
+  claim has_distinct_bits(@contacts)
+  claim every contact in @contacts {
+    contact.is_valid_at(@now) and contact.reads_on == contact.input.reads_on(@word)
+  }
+  claim every contact in @contacts { is_no_later(@next_deadline, contact.deadline()) }
 
 // Starts from a first sample, which gives each input its level and makes no edges.
 pub fn Debouncer.new(inputs: [Input], now: Duration, word: u64, pairs: [Pair] = []) -> Debouncer
@@ -45,43 +50,45 @@ pub fn Debouncer.new(inputs: [Input], now: Duration, word: u64, pairs: [Pair] = 
   settings.check_inputs(inputs)
   settings.check_pairs(pairs)
 
-  var watches = List<PairWatch>(), next_deadline: Duration? = none
+  var watches = List<PairWatch>()
   for pair in pairs {
     first = settings.find_input(inputs, pair.first)
     second = settings.find_input(inputs, pair.second)
-    watch = PairWatch.new(pair, now, first.reads_on(word), second.reads_on(word))
-    next_deadline = earlier(next_deadline, watch.deadline())
-    watches.push(watch)
+    watches.push(PairWatch.new(pair, now, first.reads_on(word), second.reads_on(word)))
   }
 
   contacts = inputs.map(input => Contact.new(input, input.reads_on(word)))
+  next_deadline = earliest_deadline(contacts, watches)
   Debouncer { contacts, watches, now, word, next_deadline }
 }
 
 // Takes a sample, and returns what has been confirmed since the last one, in that order. The last
 // word is taken to have held until now. Bits that aren't inputs are ignored.
 pub fn Debouncer.update(edit self, now: Duration, word: u64) -> List<Event> fails TimeWentBack {
+  claim fails == (now < old @now)
+  claim if fails {
+    identical(self, old self)
+  } else {
+    @now == now and @word == word and is_in_order(result)
+  }
+
+  // Each input ends up just as it would have alone, and has just the events that it would have had.
+  claim @contacts.size == old @contacts.size
+  claim if succeeds {
+    every index, before in old @contacts {
+      acted_alone(before, now, word, @contacts[index], result)
+    }
+  }
+
   if now < @now { fail TimeWentBack { latest: @now, given: now } }
   @now = now
   is_due = @next_deadline is some(deadline) and deadline <= now
   if word == @word and not is_due { return [] }
 
-  var events = List<Event>()
+  var events = update_contacts(edit @contacts, now, word)
+  update_watches(edit @watches, now, edit events)
   @word = word
-  @next_deadline = none
-  for edit contact in @contacts {
-    for event in contact.update(now, contact.input.reads_on(word)) {
-      add_in_order(edit events, event)
-    }
-
-    @next_deadline = earlier(@next_deadline, contact.deadline())
-  }
-
-  for edit watch in @watches {
-    for event in watch.update(now, events) { add_in_order(edit events, event) }
-    @next_deadline = earlier(@next_deadline, watch.deadline())
-  }
-
+  @next_deadline = earliest_deadline(@contacts, @watches)
   events
 }
 
@@ -106,6 +113,70 @@ pub fn Debouncer.faults(self) -> List<Fault> {
   faults
 }
 
+fn update_contacts(edit contacts: [Contact], now: Duration, word: u64) -> List<Event> {
+  proved require has_distinct_bits(contacts), every contact in contacts { contact.is_valid_at(now) }
+  claim is_in_order(result)
+  claim every index, before in old contacts {
+    acted_alone(before, now, word, contacts[index], result)
+  }
+
+  var events = List<Event>()
+  for index in 0..contacts.size {
+    invariant is_in_order(events)
+    invariant every done in 0..index {
+      acted_alone((old contacts)[done], now, word, contacts[done], events)
+    }
+
+    invariant every later in index..contacts.size {
+      identical(contacts[later], (old contacts)[later])
+        and events_of((old contacts)[later].input.bit, events) == []
+    }
+
+    edit contact = contacts[index]
+    merge(edit events, contact.update(now, contact.input.reads_on(word)))
+  }
+
+  events
+}
+
+fn update_watches(edit watches: [PairWatch], now: Duration, edit events: List<Event>) {
+  claim if is_in_order(old events) { is_in_order(events) }
+  claim every bit: Bit { events_of(bit, events) == events_of(bit, old events) }
+
+  for edit watch in watches { merge(edit events, watch.update(now, events)) }
+}
+
+fn earliest_deadline(contacts: [Contact], watches: [PairWatch]) -> Duration? {
+  claim every contact in contacts { is_no_later(result, contact.deadline()) }
+
+  var earliest: Duration? = none
+  for contact in contacts { earliest = earlier(earliest, contact.deadline()) }
+  for watch in watches { earliest = earlier(earliest, watch.deadline()) }
+  earliest
+}
+
 fn earlier(first: Duration?, second: Duration?) -> Duration? {
   if first is some(a) and second is some(b) { min(a, b) } else { first else second }
+}
+
+spec fn is_no_later(first: Duration?, second: Duration?) -> Bool {
+  if second is some(b) { first is some(a) and a <= b } else { true }
+}
+
+spec fn has_distinct_bits(contacts: [Contact]) -> Bool {
+  every index, contact in contacts {
+    every other in 0..index { contacts[other].input.bit != contact.input.bit }
+  }
+}
+
+// Whether a sample left a contact as its own bit alone would have, and gave it just those events.
+spec fn acted_alone(
+  before: Contact,
+  now: Duration,
+  word: u64,
+  after: Contact,
+  events: [Event],
+) -> Bool {
+  alone = before.updated(now, before.input.reads_on(word))
+  identical(after, alone.0) and events_of(before.input.bit, events) == alone.1
 }

@@ -1,6 +1,6 @@
 // Debounces one input. A Contact knows nothing of any other input.
 
-import ./event { Edge, Event, Fault }
+import ./event { Edge, Event, Fault, is_in_order, level_after }
 import ./learning
 import ./settings { BounceTimes, Input }
 import ./wear { Wear }
@@ -41,7 +41,7 @@ pub type Contact {
   pub readonly is_on: Bool,
   pub readonly wait: Duration,
   // The burst that's under way. It ends once the input has been still for its wait.
-  burst: Burst? = none,
+  pub readonly burst: Burst? = none,
   // How much of the wait had been served by the last flicker. Only `integrate` earns any.
   credit: Duration = 0s,
   last_burst: Burst? = none,
@@ -49,8 +49,22 @@ pub type Contact {
   glitches: Int = 0,
   wear: Wear,
 }
+  claim 0s < @input.min_wait <= @wait <= @input.max_wait
+
+// What holds between calls, where `now` is the time of the latest reading.
+pub spec fn Contact.is_valid_at(self, now: Duration) -> Bool {
+  if @burst is some(burst) {
+    burst.started_at <= burst.last_flicker <= now
+      and 0s <= @credit < @wait
+      and @credit <= burst.length()
+  } else {
+    @is_on == @reads_on and @credit == 0s
+  }
+}
 
 pub fn Contact.new(input: Input, is_on: Bool) -> Contact {
+  require input.has_valid_waits()
+
   Contact {
     input,
     reads_on: is_on,
@@ -62,10 +76,32 @@ pub fn Contact.new(input: Input, is_on: Bool) -> Contact {
 
 // Takes a reading. The one before it is taken to have held until now.
 pub fn Contact.update(edit self, now: Duration, reads_on: Bool) -> List<Event> {
+  proved require @is_valid_at(now)
+  spec before = old self
+
+  claim @is_valid_at(now) and @input == before.input and @reads_on == reads_on
+  claim is_in_order(result) and every event in result { event.is_about(@input.bit) }
+  claim level_after(before.is_on, result) == @is_on
+
+  // A reading that repeats the last one can be skipped until the deadline.
+  claim if reads_on == before.reads_on
+      and not (before.deadline() is some(deadline) and deadline <= now) {
+    identical(self, before) and result == []
+  }
+
   var events = List<Event>()
   @hold_until(now, edit events)
   if reads_on != @reads_on { @flicker(now, edit events) }
   events
+}
+
+// Returns what `update` would do, for claims to name.
+pub fn Contact.updated(self, now: Duration, reads_on: Bool) -> (Contact, List<Event>) {
+  proved require @is_valid_at(now)
+
+  var contact = self
+  events = contact.update(now, reads_on)
+  (contact, events)
 }
 
 // Returns the next time at which the contact changes if its reading doesn't.

@@ -37,9 +37,99 @@ pub fn Event.confirmed_at(self) -> Duration {
   }
 }
 
+// Whether an event belongs to one input alone. A pair's events belong to neither of its inputs.
+pub spec fn Event.is_about(self, bit: Bit) -> Bool {
+  match self {
+    :edge(edge) => edge.bit == bit
+    :flagged(fault, _) | :cleared(fault, _) => fault == :worn(bit) or fault == :chattering(bit)
+  }
+}
+
+pub spec fn events_of(bit: Bit, events: [Event]) -> [Event] {
+  events.filter(event => event.is_about(bit))
+}
+
+pub spec fn is_in_order(events: [Event]) -> Bool {
+  every later in 0..events.size {
+    every index in 0..later { events[index].confirmed_at() <= events[later].confirmed_at() }
+  }
+}
+
+// Follows one input's events from a level, and returns the level that they lead to. It's none if
+// any edge repeats the level before it, so it's only a level if the edges strictly alternate.
+pub spec fn level_after(was_on: Bool, events: [Event]) -> Bool? {
+  last = events.last() else return was_on
+  level = try level_after(was_on, events[..events.size - 1])
+  :edge(edge) = last else return level
+  if edge.is_on != level { edge.is_on } else { none }
+}
+
+// Adds more events to a list that's in order of confirmation.
+pub fn merge(edit events: List<Event>, more: [Event]) {
+  claim if is_in_order(old events) { is_in_order(events) }
+  claim every bit: Bit {
+    if more.all(event => not event.is_about(bit)) {
+      events_of(bit, events) == events_of(bit, old events)
+    }
+  }
+
+  claim every bit: Bit {
+    if events_of(bit, old events) == []
+        and is_in_order(more)
+        and more.all(event => event.is_about(bit)) {
+      events_of(bit, events) == more
+    }
+  }
+
+  for index, added in more {
+    invariant if is_in_order(old events) { is_in_order(events) }
+    invariant every bit: Bit {
+      if more.all(event => not event.is_about(bit)) {
+        events_of(bit, events) == events_of(bit, old events)
+      }
+    }
+
+    invariant every bit: Bit {
+      if events_of(bit, old events) == []
+          and is_in_order(more)
+          and more.all(event => event.is_about(bit)) {
+        events_of(bit, events) == more[..index]
+      }
+    }
+
+    add_in_order(edit events, added)
+  }
+}
+
 // Adds an event to a list that's in order of confirmation, after any that it ties with.
-pub fn add_in_order(edit events: List<Event>, event: Event) {
+fn add_in_order(edit events: List<Event>, event: Event) {
+  claim if is_in_order(old events) { is_in_order(events) }
+  claim every bit: Bit {
+    if not event.is_about(bit) {
+      events_of(bit, events) == events_of(bit, old events)
+    } else if events_of(bit, old events)
+        .all(other => other.confirmed_at() <= event.confirmed_at()) {
+      events_of(bit, events) == events_of(bit, old events) + [event]
+    }
+  }
+
   var at = events.size
-  while at > 0 and events[at - 1].confirmed_at() > event.confirmed_at() { at -= 1 }
+  while at > 0 and events[at - 1].confirmed_at() > event.confirmed_at() {
+    invariant every later in events[at..] { later.confirmed_at() > event.confirmed_at() }
+
+    at -= 1
+  }
+
+  spec head = events[..at]
+  spec tail = events[at..]
   events.insert(at, event)
+  prove events == head + [event] + tail
+  prove old events == head + tail
+  prove every bit: Bit {
+    events_of(bit, old events) == events_of(bit, head) + events_of(bit, tail)
+  }
+
+  prove every bit: Bit {
+    events_of(bit, events) == events_of(bit, head) + events_of(bit, [event]) + events_of(bit, tail)
+  }
 }

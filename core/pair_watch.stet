@@ -25,6 +25,10 @@ pub fn PairWatch.new(
 
 // Reads the events since the last call, in order of confirmation, and returns the pair's own.
 pub fn PairWatch.update(edit self, now: Duration, input_events: [Event]) -> List<Event> {
+  claim every event in result {
+    event is :flagged(:disagreeing(_, _), _) | :cleared(:disagreeing(_, _), _)
+  }
+
   var events = List<Event>(), changed_at: Duration? = none
   for event in input_events {
     :edge(edge) = event else continue

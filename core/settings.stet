@@ -95,6 +95,12 @@ SetupError is Shown {
 }
 
 pub fn check_inputs(inputs: [Input]) fails SetupError {
+  claim if succeeds {
+    every index, input in inputs {
+      input.has_valid_waits() and every earlier in 0..index { inputs[earlier].bit != input.bit }
+    }
+  }
+
   for index, input in inputs {
     if inputs[..index].any(other => other.bit == input.bit) { fail :repeated_bit(input.bit) }
     if not input.has_valid_waits() { fail :bad_waits(input.bit) }
