@@ -4,6 +4,8 @@
 
 pub module
 
+must only panic explicitly
+
 import ./core/contact { Contact }
 import ./core/event { events_of, is_in_order, merge }
 import ./core/pair_watch { PairWatch }
@@ -47,6 +49,12 @@ pub type Debouncer {
 // Starts from a first sample, which gives each input its level and makes no edges.
 pub fn Debouncer.new(inputs: [Input], now: Duration, word: u64, pairs: [Pair] = []) -> Debouncer
     fails SetupError {
+  claim if succeeds {
+    result.contacts.size == inputs.size and every index, contact in result.contacts {
+      contact.input == inputs[index] and contact.is_on == inputs[index].reads_on(word)
+    }
+  }
+
   settings.check_inputs(inputs)
   settings.check_pairs(pairs)
 
@@ -94,6 +102,14 @@ pub fn Debouncer.update(edit self, now: Duration, word: u64) -> List<Event> fail
 
 // Returns what's known about an input, or none if the bit isn't one.
 pub fn Debouncer.status(self, bit: Bit) -> Status? {
+  claim every contact in @contacts {
+    if contact.input.bit == bit {
+      result is some(status)
+        and status.is_on == contact.is_on
+        and contact.input.min_wait <= status.wait <= contact.input.max_wait
+    }
+  }
+
   (try @contacts.first_where(contact => contact.input.bit == bit)).status()
 }
 

@@ -62,6 +62,22 @@ pub spec fn Contact.is_valid_at(self, now: Duration) -> Bool {
   }
 }
 
+// Whether an edge is dated from the burst that's under way, and took at least a wait to confirm.
+spec fn Contact.is_from_burst(self, edge: Edge, now: Duration) -> Bool {
+  @burst?.started_at == edge.started_at
+    and edge.is_on == @reads_on
+    and edge.started_at + @wait <= edge.confirmed_at <= now
+}
+
+// Whether an edge is the one that `eager` reports for a burst that has just started.
+spec fn Contact.is_eager_start(self, edge: Edge, now: Duration) -> Bool {
+  @input.method is :eager
+    and @burst == Burst { started_at: now, last_flicker: now, flickers: 1 }
+    and edge.is_on == @reads_on
+    and edge.started_at == now
+    and edge.confirmed_at == now
+}
+
 pub fn Contact.new(input: Input, is_on: Bool) -> Contact {
   require input.has_valid_waits()
 
@@ -83,15 +99,34 @@ pub fn Contact.update(edit self, now: Duration, reads_on: Bool) -> List<Event> {
   claim is_in_order(result) and every event in result { event.is_about(@input.bit) }
   claim level_after(before.is_on, result) == @is_on
 
+  // A burst starts at a flicker, and takes in each later one until there's a pause of a whole wait.
+  spec has_flickered = reads_on != before.reads_on
+  claim if before.burst is some(earlier) and now - earlier.last_flicker < before.wait {
+    @wait == before.wait
+      and @burst is some(burst)
+      and burst.started_at == earlier.started_at
+      and burst.last_flicker == (if has_flickered { now } else { earlier.last_flicker })
+      and burst.flickers == earlier.flickers + Int(has_flickered)
+  } else if has_flickered {
+    @burst == Burst { started_at: now, last_flicker: now, flickers: 1 }
+  } else {
+    @burst is none
+  }
+
+  claim every event in result {
+    if event is :edge(edge) {
+      before.is_from_burst(edge, now) or @is_eager_start(edge, now)
+    }
+  }
+
   // A reading that repeats the last one can be skipped until the deadline.
   claim if reads_on == before.reads_on
       and not (before.deadline() is some(deadline) and deadline <= now) {
     identical(self, before) and result == []
   }
 
-  var events = List<Event>()
-  @hold_until(now, edit events)
-  if reads_on != @reads_on { @flicker(now, edit events) }
+  var events = @hold_until(now)
+  if reads_on != @reads_on and @flicker(now) is some(event) { events.push(event) }
   events
 }
 
@@ -130,49 +165,49 @@ fn Contact.is_chattering(self) -> Bool {
 }
 
 // Lets time pass with the reading unchanged.
-fn Contact.hold_until(edit self, now: Duration, edit events: List<Event>) {
-  burst = @burst else return
+fn Contact.hold_until(edit self, now: Duration) -> List<Event> {
+  burst = @burst else return []
   still_for = now - burst.last_flicker
   needed = @wait - @credit
+  var events = List<Event>()
   if @reads_on != @is_on and still_for >= needed {
-    @confirm(burst.started_at, burst.last_flicker + needed, edit events)
+    events.push(@confirm(burst.started_at, burst.last_flicker + needed))
   }
 
-  if still_for >= @wait { @end_burst(burst, edit events) }
+  if still_for >= @wait { events.append(@end_burst(burst)) }
+  events
 }
 
-fn Contact.flicker(edit self, now: Duration, edit events: List<Event>) {
-  if @burst is some(burst) {
-    @extend_burst(burst, now, edit events)
-  } else {
-    @start_burst(now, edit events)
-  }
-
+fn Contact.flicker(edit self, now: Duration) -> Event? {
+  event = if @burst is some(burst) { @extend_burst(burst, now) } else { @start_burst(now) }
   @reads_on = not @reads_on
+  event
 }
 
-fn Contact.start_burst(edit self, now: Duration, edit events: List<Event>) {
+fn Contact.start_burst(edit self, now: Duration) -> Event? {
   if @last_burst is some(last) {
     @wait = learning.after_pause(@input, @wait, now - last.last_flicker)
   }
 
   @burst = Burst { started_at: now, last_flicker: now, flickers: 1 }
-  if @input.method is :eager { @confirm(now, now, edit events) }
+  if @input.method is :eager { @confirm(now, now) } else { none }
 }
 
-fn Contact.extend_burst(edit self, burst: Burst, now: Duration, edit events: List<Event>) {
+fn Contact.extend_burst(edit self, burst: Burst, now: Duration) -> Event? {
   if @input.method is :integrate {
     held = now - burst.last_flicker
     @credit = if @reads_on != @is_on { @credit + held } else { max(@credit - held, 0s) }
   }
 
   was_chattering = @is_chattering()
-  @burst = Burst { ..burst, last_flicker: now, flickers: burst.flickers + 1 }
-  if @is_chattering() and not was_chattering { events.push(:flagged(:chattering(@input.bit), now)) }
+  flickers = burst.flickers.checked_add(1) else panic("a burst has fewer than 2^63 flickers")
+  @burst = Burst { ..burst, last_flicker: now, flickers }
+  announce(:chattering(@input.bit), was_chattering, @is_chattering(), now)
 }
 
-fn Contact.end_burst(edit self, burst: Burst, edit events: List<Event>) {
+fn Contact.end_burst(edit self, burst: Burst) -> List<Event> {
   ended_at = burst.last_flicker + @wait
+  var events = List<Event>()
   if @is_chattering() { events.push(:cleared(:chattering(@input.bit), ended_at)) }
   @burst = none
   @credit = 0s
@@ -183,25 +218,27 @@ fn Contact.end_burst(edit self, burst: Burst, edit events: List<Event>) {
   } else {
     @changes += 1
     @wait = learning.after_change(@input, @wait, burst.length())
-    @judge_wear(burst.length(), ended_at, edit events)
+    if @judge_wear(burst.length(), ended_at) is some(event) { events.push(event) }
   }
+
+  events
 }
 
-fn Contact.judge_wear(edit self, bounce: Duration, at: Duration, edit events: List<Event>) {
+fn Contact.judge_wear(edit self, bounce: Duration, at: Duration) -> Event? {
   was_worn = @wear.is_worn()
   @wear.record(@input, @is_on, bounce)
-  if @wear.is_worn() == was_worn { return }
-  fault = Fault.worn(@input.bit)
-  events.push(if was_worn { :cleared(fault, at) } else { :flagged(fault, at) })
+  announce(:worn(@input.bit), was_worn, @wear.is_worn(), at)
 }
 
-fn Contact.confirm(
-  edit self,
-  started_at: Duration,
-  confirmed_at: Duration,
-  edit events: List<Event>,
-) {
+fn Contact.confirm(edit self, started_at: Duration, confirmed_at: Duration) -> Event {
   @is_on = not @is_on
   @credit = 0s
-  events.push(:edge(Edge { bit: @input.bit, is_on: @is_on, started_at, confirmed_at }))
+  :edge(Edge { bit: @input.bit, is_on: @is_on, started_at, confirmed_at })
+}
+
+// Returns the event for a fault that has just come or gone.
+table announce(fault: Fault, was_present: Bool, is_present: Bool, at: Duration) -> Event? {
+  _ | false | true  | _ => :flagged(fault, at)
+  _ | true  | false | _ => :cleared(fault, at)
+  _ | _     | _     | _ => none
 }

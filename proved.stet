@@ -1,0 +1,108 @@
+// Laws about whole runs of readings. They're about one Contact, and `Debouncer.update` claims that
+// each of its inputs behaves exactly as a lone Contact does. The package's users can't import this.
+
+import ./core/contact { Contact }
+import ./core/event { Event, level_after }
+import ./core/settings { Input }
+
+pub data Reading { at: Duration, is_on: Bool }
+
+// Whether readings come in order of time, and none is from before a start.
+pub spec fn follow(start: Duration, readings: [Reading]) -> Bool {
+  every index, reading in readings { time_before(start, readings, index) <= reading.at }
+}
+
+pub spec fn time_before(start: Duration, readings: [Reading], index: Int) -> Duration {
+  readings.get(index - 1)?.at else start
+}
+
+// An input's edges strictly alternate, over any number of calls.
+pub fn edges_alternate(edit contact: Contact, start: Duration, readings: [Reading]) -> List<Event> {
+  proved require contact.is_valid_at(start), follow(start, readings)
+  claim level_after(old contact.is_on, result) == contact.is_on
+
+  var events = List<Event>()
+  for index, reading in readings {
+    invariant contact.is_valid_at(time_before(start, readings, index))
+    invariant level_after(old contact.is_on, events) == contact.is_on
+
+    more = contact.update(reading.at, reading.is_on)
+    proof levels_chain(old contact.is_on, events, more)
+    events.extend(more)
+  }
+
+  events
+}
+
+proof fn levels_chain(was_on: Bool, first: [Event], second: [Event]) {
+  claim if level_after(was_on, first) is some(level) {
+    level_after(was_on, first + second) == level_after(level, second)
+  }
+}
+
+// An input at rest flickers any number of times, with pauses below its shortest wait. However late
+// the next reading comes, every edge is dated from the first flicker.
+pub fn edges_date_from_first_flicker(
+  edit contact: Contact,
+  flickers: [Duration],
+  later: Duration,
+) -> List<Event> {
+  proved require flickers.size > 0, contact.is_valid_at(flickers[0]), contact.burst is none
+  proved require flickers[flickers.size - 1] <= later
+  proved require every index in 1..flickers.size {
+    0s <= flickers[index] - flickers[index - 1] < contact.input.min_wait
+  }
+
+  claim are_dated(result, flickers[0])
+
+  var events = contact.update(flickers[0], not contact.reads_on)
+  for index in 1..flickers.size {
+    invariant contact.is_valid_at(flickers[index - 1]) and contact.input == old contact.input
+    invariant contact.burst?.started_at == flickers[0]
+    invariant contact.burst?.last_flicker == flickers[index - 1]
+    invariant are_dated(events, flickers[0])
+
+    events.extend(contact.update(flickers[index], not contact.reads_on))
+  }
+
+  events + contact.update(later, contact.reads_on)
+}
+
+pub spec fn are_dated(events: [Event], at: Duration) -> Bool {
+  every event in events {
+    if event is :edge(edge) { edge.started_at == at }
+  }
+}
+
+// A level that holds for the longest wait is reported, whatever came before it.
+pub fn held_level_is_reported(edit contact: Contact, reading: Reading, later: Duration) {
+  proved require contact.is_valid_at(reading.at), later - reading.at >= contact.input.max_wait
+  claim contact.is_on == reading.is_on
+
+  _ = contact.update(reading.at, reading.is_on)
+  _ = contact.update(later, reading.is_on)
+}
+
+// Noise on other bits never reaches an input.
+pub proof fn other_bits_are_ignored(input: Input, word: u64, noise: u64) {
+  require (noise & (u64(1) << input.bit)) == 0
+  claim input.reads_on(word ^ noise) == input.reads_on(word)
+}
+
+// Noise on other bits may also make a caller sample more often. That changes nothing either.
+pub fn extra_reading_changes_nothing(contact: Contact, extra_at: Duration, next: Reading) -> Bool {
+  proved require contact.is_valid_at(extra_at), extra_at <= next.at
+  claim result
+
+  (between, first_events) = contact.updated(extra_at, contact.reads_on)
+  (disturbed, second_events) = between.updated(next.at, next.is_on)
+  (undisturbed, events) = contact.updated(next.at, next.is_on)
+  prove disturbed == undisturbed
+  prove if first_events.size == 0 and between.burst is not none { second_events == events }
+  prove if between.burst is none { first_events + second_events == events }
+  prove if first_events.size > 0 and between.burst is not none {
+    first_events + second_events == events
+  }
+
+  disturbed == undisturbed and first_events + second_events == events
+}
