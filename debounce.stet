@@ -138,7 +138,6 @@ fn update_contacts(edit contacts: [Contact], now: Duration, word: u64) -> List<E
 
   var events = List<Event>()
   for index in 0..contacts.size {
-    invariant is_in_order(events)
     invariant every done in 0..index {
       acted_alone((old contacts)[done], now, word, contacts[done], events)
     }

@@ -24,7 +24,6 @@ pub fn edges_alternate(edit contact: Contact, start: Duration, readings: [Readin
   var events = List<Event>()
   for index, reading in readings {
     invariant contact.is_valid_at(time_before(start, readings, index))
-    invariant level_after(old contact.is_on, events) == contact.is_on
 
     more = contact.update(reading.at, reading.is_on)
     proof levels_chain(old contact.is_on, events, more)
@@ -57,7 +56,6 @@ pub fn edges_date_from_first_flicker(
 
   var events = contact.update(flickers[0], not contact.reads_on)
   for index in 1..flickers.size {
-    invariant contact.is_valid_at(flickers[index - 1]) and contact.input == old contact.input
     invariant contact.burst?.started_at == flickers[0]
     invariant contact.burst?.last_flicker == flickers[index - 1]
     invariant are_dated(events, flickers[0])

@@ -81,24 +81,7 @@ pub fn merge(edit events: List<Event>, more: [Event]) {
     }
   }
 
-  for index, added in more {
-    invariant if is_in_order(old events) { is_in_order(events) }
-    invariant every bit: Bit {
-      if more.all(event => not event.is_about(bit)) {
-        events_of(bit, events) == events_of(bit, old events)
-      }
-    }
-
-    invariant every bit: Bit {
-      if events_of(bit, old events) == []
-          and is_in_order(more)
-          and more.all(event => event.is_about(bit)) {
-        events_of(bit, events) == more[..index]
-      }
-    }
-
-    add_in_order(edit events, added)
-  }
+  for added in more { add_in_order(edit events, added) }
 }
 
 // Adds an event to a list that's in order of confirmation, after any that it ties with.
