@@ -90,7 +90,7 @@ and `baseline`, and pass them back as the input's `first_wait` and `baseline`.
 - An input's state and events depend only on its own settings and its own bit. Other bits, pairs and
   extra samples that repeat its level don't change them.
 - A level that holds for `max_wait` has been reported by the next sample. Apart from `:eager`'s edge
-  at a first flicker, nothing is confirmed sooner than a wait after its burst began.
+  at a first flicker, no edge is confirmed sooner than a wait after its burst began.
 - Each call's events are in order of confirmation. A sample is refused only if it's from the past,
   and then nothing changes.
 - No index or sum can panic, short of a count reaching 2^63.

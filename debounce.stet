@@ -51,7 +51,7 @@ pub fn Debouncer.new(inputs: [Input], now: Duration, word: u64, pairs: [Pair] = 
     fails SetupError {
   claim if succeeds {
     result.contacts.size == inputs.size and every index, contact in result.contacts {
-      contact.input == inputs[index] and contact.is_on == inputs[index].reads_on(word)
+      identical(contact, Contact.new(inputs[index], inputs[index].reads_on(word)))
     }
   }
 

@@ -95,6 +95,8 @@ pub fn extra_reading_changes_nothing(contact: Contact, extra_at: Duration, next:
   (between, first_events) = contact.updated(extra_at, contact.reads_on)
   (disturbed, second_events) = between.updated(next.at, next.is_on)
   (undisturbed, events) = contact.updated(next.at, next.is_on)
+
+  // The extra reading either does nothing, ends the burst, or confirms an edge in mid-burst.
   prove disturbed == undisturbed
   prove if first_events.size == 0 and between.burst is not none { second_events == events }
   prove if between.burst is none { first_events + second_events == events }

@@ -80,6 +80,7 @@ spec fn Contact.is_eager_start(self, edge: Edge, now: Duration) -> Bool {
 
 pub fn Contact.new(input: Input, is_on: Bool) -> Contact {
   require input.has_valid_waits()
+  claim result.input == input and result.is_on == is_on and result.burst is none
 
   Contact {
     input,
