@@ -47,3 +47,15 @@ pub fn off(bit: Bit, started_at: Duration, confirmed_at: Duration) -> Event {
 pub fn without_edges(events: [Event]) -> List<Event> {
   events.filter(event => event is not :edge(_))
 }
+
+// Flips bit 0, which starts at 0, at each of some times. Then takes a last sample, and returns all
+// of the events.
+pub fn flip(edit debouncer: Debouncer, times: [Duration], until: Duration) -> List<Event> {
+  var events = List<Event>(), word: u64 = 0
+  for now in times.sorted() {
+    word ^= 1
+    events.append(debouncer.update(now, word))
+  }
+
+  events + debouncer.update(until, word)
+}
