@@ -72,6 +72,43 @@ pub spec fn are_dated(events: [Event], at: Duration) -> Bool {
   }
 }
 
+// With settle or integrate, an edge is never dated before an earlier edge was confirmed.
+pub fn edges_never_overlap(
+  edit contact: Contact,
+  start: Duration,
+  readings: [Reading],
+) -> List<Event> {
+  proved require contact.is_valid_at(start), follow(start, readings)
+  proved require contact.input.method is :settle | :integrate
+  claim have_no_overlap(result)
+
+  var events = List<Event>()
+  for index, reading in readings {
+    invariant contact.is_valid_at(time_before(start, readings, index))
+    invariant have_no_overlap(events)
+    invariant are_confirmed_by(
+      events,
+      contact.burst?.started_at else time_before(start, readings, index),
+    )
+
+    events.extend(contact.update(reading.at, reading.is_on))
+  }
+
+  events
+}
+
+pub spec fn have_no_overlap(events: [Event]) -> Bool {
+  every index, event in events {
+    if event is :edge(edge) { are_confirmed_by(events[..index], edge.started_at) }
+  }
+}
+
+pub spec fn are_confirmed_by(events: [Event], at: Duration) -> Bool {
+  every event in events {
+    if event is :edge(edge) { edge.confirmed_at <= at }
+  }
+}
+
 // A level that holds for the longest wait is reported, whatever came before it.
 pub fn held_level_is_reported(edit contact: Contact, reading: Reading, later: Duration) {
   proved require contact.is_valid_at(reading.at), later - reading.at >= contact.input.max_wait

@@ -12,8 +12,9 @@ data ModelInput {
   // The ticks of the flickers in the burst that's under way.
   flickers: List<Int> = [],
   last_flicker: Int? = none,
-  // Counts up on each tick at the new level, and down on each at the old one.
-  counter: Int = 0,
+  // These are for off, and then for on. Each counts up on a burst's ticks at its own level, and
+  // down on those at the other.
+  counters: [Int; 2] = [0, 0],
   is_chattering: Bool = false,
   // These are for turning off, and then for turning on.
   bounces: [List<Int>; 2] = [[], []],
@@ -21,14 +22,19 @@ data ModelInput {
 }
 
 fn ModelInput.tick(edit self, tick: Int, word: u64, edit events: List<Event>) {
-  @counter = if @raw != @level { @counter + 1 } else { max(@counter - 1, 0) }
-  if @input.method is :integrate and @counter == @wait { @report(tick, edit events) }
-  if @flickers.last() == tick - @wait { @finish(tick, edit events) }
+  if @flickers.last() is some(last) {
+    @counters[Int(@raw)] += 1
+    @counters[Int(not @raw)] = max(@counters[Int(not @raw)] - 1, 0)
+    is_over = if @input.method is :integrate { @counters.has(@wait) } else { tick - last == @wait }
+    if is_over { @finish(tick, edit events) }
+  }
+
   if level_in(word, @input) == @raw { return }
 
   @raw = not @raw
   @flickers.push(tick)
   if @flickers.size == 1 {
+    @counters = [0, 0]
     if @last_flicker is some(last) and (tick - last) * 1us < @input.max_wait {
       @wait = max(@wait, @target(tick - last))
     }
@@ -45,7 +51,6 @@ fn ModelInput.tick(edit self, tick: Int, word: u64, edit events: List<Event>) {
 
 fn ModelInput.report(edit self, tick: Int, edit events: List<Event>) {
   @level = @raw
-  @counter = 0
   started_at = @flickers[0] * 1us
   events.push(:edge(Edge { bit: @input.bit, is_on: @raw, started_at, confirmed_at: tick * 1us }))
 }

@@ -21,6 +21,30 @@ test "integrate gives each change on a spiky line its own date" {
   expect status_of(line).changes == 4 and line.faults() == []
 }
 
+// The spikes take up a tenth of the time at most, and come too often for a wait of 25ms to pass.
+type SpikeMicros = Int where 1 <= it <= 100
+type PeriodMicros = Int where 1000 <= it <= 25_000
+
+test "integrate dates each change to within two waits, wherever it falls among sparse spikes" (
+  width: SpikeMicros,
+  period: PeriodMicros,
+  offsets: [u16; 4],
+) {
+  input = Input { bit: 0, method: :integrate, min_wait: each(2ms, 25ms) }
+  changes = List.filled_by(offsets.size, index => (index + 1) * 300ms + offsets[index] * 1us)
+  noise = spikes(0s, width * 1us, period * 1us, 1.5s / (period * 1us))
+
+  var line = watching(input)
+  events = flip(edit line, noise + changes, until: 2s)
+  expect events.size == changes.size
+  for index, event in events {
+    expect event is :edge(edge)
+      and changes[index] - 2 * input.max_wait <= edge.started_at <= changes[index] + width * 1us
+  }
+
+  expect status_of(line).changes == changes.size and status_of(line).glitches > 0
+}
+
 test "integrate dates a plain bounce from its first flicker" {
   var line = watching(fixed_wait)
   expect flip(edit line, [100ms, 101ms, 103ms], until: 1s) == [on(0, 100ms, 113ms)]
