@@ -48,8 +48,9 @@ counter that wraps, unwrap it first. Each word is taken to hold until the next, 
 For more than 64 inputs, use a Debouncer for each word.
 
 ## Inputs
-A *burst* is a run of flickers, which ends once the input has been still for its *wait*. A burst that
-ends at the level where it began is a *glitch*.
+A *burst* is a run of flickers, which ends once the input has been still for its *wait*, or with
+`:integrate`, once either level has won (see below). A burst that ends at the level where it began is
+a *glitch*.
 
 | Field of `Input` | Default | Meaning |
 |-|-|-|
@@ -67,6 +68,14 @@ ends at the level where it began is a *glitch*.
 | `:settle` | When its burst ends | Most things |
 | `:integrate` | When time at the new level, less time at the old one, reaches the wait | Lines whose noise may never stop |
 | `:eager` | At the first flicker. A glitch is taken back by a second edge | Keys that must respond at once |
+
+With `:integrate`, each level has a count: time at that level, less time at the other. Both start from
+zero at a burst's first flicker, and never go below zero. The first to reach the wait wins, and ends
+the burst, as a change if it's the new level and as a glitch if it's the old one. The next flicker
+starts a new burst. So a line with sparse spikes counts glitches, and isn't chattering.
+
+The readings can't tell a spike from a flicker. So spikes near a change count as its bounce: they can
+date it early, and can make the contact look worn.
 
 The wait aims for twice the length of the latest burst. It rises at once, and falls an eighth of the
 way with each change. If two bursts are less than `max_wait` apart, it rises to twice that pause.
@@ -86,6 +95,8 @@ and `baseline`, and pass them back as the input's `first_wait` and `baseline`.
 ## What's proved
 - Each input's edges strictly alternate between on and off, over any number of samples.
 - An edge is dated from the first flicker of its burst, however late it's confirmed.
+- With `:settle` or `:integrate`, an edge is never dated before that input's previous edge was
+  confirmed.
 - A wait never leaves its limits.
 - An input's state and events depend only on its own settings and its own bit. Other bits, pairs and
   extra samples that repeat its level don't change them.

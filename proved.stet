@@ -39,8 +39,8 @@ proof fn levels_chain(was_on: Bool, first: [Event], second: [Event]) {
   }
 }
 
-// An input at rest flickers any number of times, with pauses below its shortest wait. However late
-// the next reading comes, every edge is dated from the first flicker.
+// An input at rest flickers any number of times, and neither level serves its shortest wait.
+// However late the next reading comes, every edge is dated from the first flicker.
 pub fn edges_date_from_first_flicker(
   edit contact: Contact,
   flickers: [Duration],
@@ -52,18 +52,43 @@ pub fn edges_date_from_first_flicker(
     0s <= flickers[index] - flickers[index - 1] < contact.input.min_wait
   }
 
+  proved require if contact.input.method is :integrate {
+    every index in 1..flickers.size { lead(flickers, index) < contact.input.min_wait }
+  }
+
   claim are_dated(result, flickers[0])
 
   var events = contact.update(flickers[0], not contact.reads_on)
   for index in 1..flickers.size {
     invariant contact.burst?.started_at == flickers[0]
     invariant contact.burst?.last_flicker == flickers[index - 1]
+    invariant if contact.input.method is :integrate { has_counted(contact, flickers, index - 1) }
     invariant are_dated(events, flickers[0])
 
     events.extend(contact.update(flickers[index], not contact.reads_on))
   }
 
   events + contact.update(later, contact.reads_on)
+}
+
+// Integrate's count for one level at a flicker of a burst. It's time at that level less time at the
+// other, from zero at the first flicker, and it never goes below zero.
+pub spec fn count_at(flickers: [Duration], index: Int, is_new_level: Bool) -> Duration {
+  if index <= 0 or index >= flickers.size { return 0s }
+  before = count_at(flickers, index - 1, is_new_level)
+  held = flickers[index] - flickers[index - 1]
+  was_at_new_level = index % 2 == 1
+  if was_at_new_level == is_new_level { before + held } else { max(before - held, 0s) }
+}
+
+pub spec fn lead(flickers: [Duration], index: Int) -> Duration {
+  max(count_at(flickers, index, true), count_at(flickers, index, false))
+}
+
+spec fn has_counted(contact: Contact, flickers: [Duration], index: Int) -> Bool {
+  is_at_new_level = index % 2 == 0
+  contact.credit == count_at(flickers, index, is_at_new_level)
+    and contact.other_credit == count_at(flickers, index, not is_at_new_level)
 }
 
 pub spec fn are_dated(events: [Event], at: Duration) -> Bool {

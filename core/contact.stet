@@ -5,7 +5,8 @@ import ./learning
 import ./settings { BounceTimes, Input }
 import ./wear { Wear }
 
-// A run of flickers, each closer to the one before than the input's waiting time.
+// A run of flickers. It ends once the input has been still for its waiting time, or with
+// `integrate`, once time at either level, less time at the other, reaches that.
 pub data Burst { started_at: Duration, last_flicker: Duration, flickers: Int }
 
 // Returns how long the contact bounced, which is 0 for a clean change.
@@ -40,10 +41,12 @@ pub type Contact {
   // The level that was last reported.
   pub readonly is_on: Bool,
   pub readonly wait: Duration,
-  // The burst that's under way. It ends once the input has been still for its wait.
+  // The burst that's under way. It ends once either level has served the wait.
   pub readonly burst: Burst? = none,
-  // How much of the wait had been served by the last flicker. Only `integrate` earns any.
-  credit: Duration = 0s,
+  // How much of the wait had been served by the last flicker, for the level that's being read and
+  // for the other. Only `integrate` earns any.
+  pub readonly credit: Duration = 0s,
+  pub readonly other_credit: Duration = 0s,
   last_burst: Burst? = none,
   changes: Int = 0,
   glitches: Int = 0,
@@ -55,10 +58,18 @@ pub type Contact {
 pub spec fn Contact.is_valid_at(self, now: Duration) -> Bool {
   if @burst is some(burst) {
     burst.started_at <= burst.last_flicker <= now
-      and 0s <= @credit < @wait
-      and @credit <= burst.length()
+      and @could_have_earned(@credit, burst)
+      and @could_have_earned(@other_credit, burst)
   } else {
-    @is_on == @reads_on and @credit == 0s
+    @is_on == @reads_on and @credit == 0s and @other_credit == 0s
+  }
+}
+
+spec fn Contact.could_have_earned(self, credit: Duration, burst: Burst) -> Bool {
+  if @input.method is :integrate {
+    0s <= credit < @wait and credit <= burst.length()
+  } else {
+    credit == 0s
   }
 }
 
@@ -100,9 +111,11 @@ pub fn Contact.update(edit self, now: Duration, reads_on: Bool) -> List<Event> {
   claim is_in_order(result) and every event in result { event.is_about(@input.bit) }
   claim level_after(before.is_on, result) == @is_on
 
-  // A burst starts at a flicker, and takes in each later one until there's a pause of a whole wait.
+  // A burst starts at a flicker, and takes in each later one until a pause serves the rest of the
+  // wait.
   spec has_flickered = reads_on != before.reads_on
-  claim if before.burst is some(earlier) and now - earlier.last_flicker < before.wait {
+  claim if before.burst is some(earlier)
+      and now - earlier.last_flicker < before.wait - before.credit {
     @wait == before.wait
       and @burst is some(burst)
       and burst.started_at == earlier.started_at
@@ -143,7 +156,7 @@ pub fn Contact.updated(self, now: Duration, reads_on: Bool) -> (Contact, List<Ev
 // Returns the next time at which the contact changes if its reading doesn't.
 pub fn Contact.deadline(self) -> Duration? {
   burst = try @burst
-  burst.last_flicker + if @reads_on != @is_on { @wait - @credit } else { @wait }
+  burst.last_flicker + @wait_left()
 }
 
 pub fn Contact.status(self) -> Status {
@@ -165,17 +178,18 @@ fn Contact.is_chattering(self) -> Bool {
   @burst is some(burst) and burst.length() > @input.max_burst
 }
 
+// Returns how long the input has to be still after its last flicker, for the burst to end.
+fn Contact.wait_left(self) -> Duration { @wait - @credit }
+
 // Lets time pass with the reading unchanged.
 fn Contact.hold_until(edit self, now: Duration) -> List<Event> {
   burst = @burst else return []
-  still_for = now - burst.last_flicker
-  needed = @wait - @credit
-  var events = List<Event>()
-  if @reads_on != @is_on and still_for >= needed {
-    events.push(@confirm(burst.started_at, burst.last_flicker + needed))
-  }
+  if now - burst.last_flicker < @wait_left() { return [] }
 
-  if still_for >= @wait { events.append(@end_burst(burst)) }
+  ended_at = burst.last_flicker + @wait_left()
+  var events = List<Event>()
+  if @reads_on != @is_on { events.push(@confirm(burst.started_at, ended_at)) }
+  events.append(@end_burst(burst, ended_at))
   events
 }
 
@@ -196,8 +210,11 @@ fn Contact.start_burst(edit self, now: Duration) -> Event? {
 
 fn Contact.extend_burst(edit self, burst: Burst, now: Duration) -> Event? {
   if @input.method is :integrate {
+    // The level that held gains that time, and the other loses it. Then they change places.
     held = now - burst.last_flicker
-    @credit = if @reads_on != @is_on { @credit + held } else { max(@credit - held, 0s) }
+    @credit += held
+    @other_credit = max(@other_credit - held, 0s)
+    swap(edit @credit, edit @other_credit)
   }
 
   was_chattering = @is_chattering()
@@ -206,12 +223,12 @@ fn Contact.extend_burst(edit self, burst: Burst, now: Duration) -> Event? {
   announce(:chattering(@input.bit), was_chattering, @is_chattering(), now)
 }
 
-fn Contact.end_burst(edit self, burst: Burst) -> List<Event> {
-  ended_at = burst.last_flicker + @wait
+fn Contact.end_burst(edit self, burst: Burst, ended_at: Duration) -> List<Event> {
   var events = List<Event>()
   if @is_chattering() { events.push(:cleared(:chattering(@input.bit), ended_at)) }
   @burst = none
   @credit = 0s
+  @other_credit = 0s
   @last_burst = burst
   if burst.is_glitch() {
     @glitches += 1
@@ -233,7 +250,6 @@ fn Contact.judge_wear(edit self, bounce: Duration, at: Duration) -> Event? {
 
 fn Contact.confirm(edit self, started_at: Duration, confirmed_at: Duration) -> Event {
   @is_on = not @is_on
-  @credit = 0s
   :edge(Edge { bit: @input.bit, is_on: @is_on, started_at, confirmed_at })
 }
 

@@ -7,7 +7,8 @@ pub type Bit = Int where 0 <= it < 64
 //
 // - settle waits until the input has been still for its waiting time.
 // - integrate waits until the input has spent its waiting time longer at the new level than at the
-//   old one, so it gets through noise that never stops.
+//   old one, so it gets through noise that never stops. If the old level gets that far ahead first,
+//   the burst ends as a glitch.
 // - eager confirms at the first flicker, and takes that back with a second edge if the burst ends
 //   where it began. It has no delay, but it reports every glitch.
 pub type Method = settle | integrate | eager

@@ -36,7 +36,7 @@ test "integrate gets through dropouts that never let settle finish" {
   expect feed(edit integrating, samples) == [on(0, 100ms, 129ms)]
 }
 
-test "integrate needs the whole wait again for a second edge in one burst" {
+test "integrate needs the whole wait again for a dropout just after an edge" {
   var button = watching(Input { bit: 0, method: :integrate })
   expect feed(edit button, [(100, 1), (120, 0), (121, 1), (127, 1)]) == [on(0, 100ms, 127ms)]
   expect feed(edit button, [(130, 0), (140, 1), (200, 1)]) == []
