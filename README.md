@@ -97,6 +97,7 @@ and `baseline`, and pass them back as the input's `first_wait` and `baseline`.
 - An edge is dated from the first flicker of its burst, however late it's confirmed.
 - With `:settle` or `:integrate`, an edge is never dated before that input's previous edge was
   confirmed.
+- An `:integrate` burst is over by the first sample at which either level has won, and not before.
 - A wait never leaves its limits.
 - An input's state and events depend only on its own settings and its own bit. Other bits, pairs and
   extra samples that repeat its level don't change them.

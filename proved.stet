@@ -71,6 +71,41 @@ pub fn edges_date_from_first_flicker(
   events + contact.update(later, contact.reads_on)
 }
 
+// An integrate burst has just started, and flickers any number of times with neither level winning.
+// It's over at a later reading just if a level has won by then, and its edge has the burst's date.
+pub fn integrate_burst_ends_at_first_win(
+  edit contact: Contact,
+  flickers: [Duration],
+  later: Duration,
+) -> List<Event> {
+  spec last = flickers.size - 1
+  proved require contact.input.method is :integrate
+  proved require flickers.size > 0, contact.is_valid_at(flickers[0]), flickers[last] <= later
+  proved require contact.burst?.started_at == flickers[0]
+  proved require every index in 1..flickers.size {
+    flickers[index - 1] <= flickers[index] and lead(flickers, index) < contact.wait
+  }
+
+  // Only the level that's being read can gain after the last flicker.
+  spec count = count_at(flickers, last, last % 2 == 0) + (later - flickers[last])
+  claim (contact.burst is none) == (count >= old contact.wait)
+  claim contact.is_on == if contact.burst is none { contact.reads_on } else { old contact.is_on }
+  claim are_dated(result, flickers[0])
+
+  var events = List<Event>()
+  for index in 1..flickers.size {
+    invariant contact.burst?.started_at == flickers[0]
+    invariant contact.burst?.last_flicker == flickers[index - 1]
+    invariant has_counted(contact, flickers, index - 1)
+    invariant contact.wait == old contact.wait and contact.is_on == old contact.is_on
+    invariant are_dated(events, flickers[0])
+
+    events.extend(contact.update(flickers[index], not contact.reads_on))
+  }
+
+  events + contact.update(later, contact.reads_on)
+}
+
 // Integrate's count for one level at a flicker of a burst. It's time at that level less time at the
 // other, from zero at the first flicker, and it never goes below zero.
 pub spec fn count_at(flickers: [Duration], index: Int, is_new_level: Bool) -> Duration {
@@ -81,6 +116,7 @@ pub spec fn count_at(flickers: [Duration], index: Int, is_new_level: Bool) -> Du
   if was_at_new_level == is_new_level { before + held } else { max(before - held, 0s) }
 }
 
+// The higher of the two levels' counts.
 pub spec fn lead(flickers: [Duration], index: Int) -> Duration {
   max(count_at(flickers, index, true), count_at(flickers, index, false))
 }
