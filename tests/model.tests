@@ -1,8 +1,9 @@
 // Compares the package with a slow model, which has no deadlines or shortcuts, and looks at every
 // input on every tick. A tick is a microsecond.
 
-import debounce { BounceTimes, Debouncer, Edge, Event, Fault, Input, Method, Pair, Relation }
+import debounce { BounceTimes, Burst, Debouncer, Edge, Event, Fault, Input, Method, Pair, Relation }
 import random
+import ./helpers { status_of }
 
 data ModelInput {
   input: Input,
@@ -12,6 +13,7 @@ data ModelInput {
   // The ticks of the flickers in the burst that's under way.
   flickers: List<Int> = [],
   last_flicker: Int? = none,
+  ended: List<Burst> = [],
   // These are for off, and then for on. Each counts up on a burst's ticks at its own level, and
   // down on those at the other.
   counters: [Int; 2] = [0, 0],
@@ -70,6 +72,13 @@ fn ModelInput.finish(edit self, tick: Int, edit events: List<Event>) {
     announce(:worn(@input.bit), was_worn, @is_worn.has(true), tick, edit events)
   }
 
+  started_at = @flickers[0] * 1us
+  @ended.push(Burst {
+    started_at,
+    last_flicker: started_at + bounce * 1us,
+    flickers: @flickers.size,
+  })
+
   @flickers.clear()
 }
 
@@ -119,7 +128,8 @@ fn level_in(word: u64, input: Input) -> Bool {
 // Some settings, and the word at each tick.
 data Recording { inputs: List<Input>, pairs: List<Pair>, words: List<u64> }
 
-fn Recording.modeled_events(self) -> List<Event> {
+// Returns the model's events, and its inputs as they end up.
+fn Recording.modeled(self) -> (List<Event>, List<ModelInput>) {
   var inputs = @inputs.map(input => {
     level = level_in(@words[0], input)
     ModelInput { input, raw: level, level, wait: (input.first_wait else input.max_wait).micros() }
@@ -131,7 +141,7 @@ fn Recording.modeled_events(self) -> List<Event> {
     for edit pair in pairs { pair.tick(tick, inputs, edit events) }
   }
 
-  events
+  (events, inputs)
 }
 
 fn random_input(edit rng: random.Rng, bit: Int) -> Input {
@@ -181,7 +191,7 @@ type Sampling = every_tick | changes_and_deadlines | changes_only
 test "the events are the model's, however often the word is sampled" {
   set_time_limit(120s)
   recording = random_recording(each(0..recording_count))
-  expected = recording.modeled_events()
+  (expected, models) = recording.modeled()
   words = recording.words
   for sampling in Sampling.all {
     var debouncer = Debouncer.new(recording.inputs, 0s, words[0], recording.pairs)
@@ -205,6 +215,13 @@ test "the events are the model's, however often the word is sampled" {
 
     expect events == expected
     expect Set.of(debouncer.faults()) == standing_faults(expected)
+    for model in models {
+      status = status_of(debouncer, model.input.bit)
+      expect status.is_bouncing == (model.flickers.size > 0) and status.wait == model.wait * 1us
+      expect status.last_burst == model.ended.last()
+      expect status.changes == model.ended.count(burst => burst.flickers % 2 == 1)
+      expect status.changes + status.glitches == model.ended.size
+    }
   }
 }
 
@@ -222,7 +239,7 @@ test "the recordings reach every kind of fault, and clear it" {
   set_time_limit(120s)
   var cleared = Set<Fault>()
   for seed in 0..recording_count {
-    for event in random_recording(seed).modeled_events() {
+    for event in random_recording(seed).modeled().0 {
       if event is :cleared(fault, _) { cleared.add(fault) }
     }
   }
