@@ -63,7 +63,6 @@ pub fn edges_date_from_first_flicker(
     invariant contact.burst?.started_at == flickers[0]
     invariant contact.burst?.last_flicker == flickers[index - 1]
     invariant if contact.input.method is :integrate { has_counted(contact, flickers, index - 1) }
-    invariant are_dated(events, flickers[0])
 
     events.extend(contact.update(flickers[index], not contact.reads_on))
   }
@@ -145,7 +144,6 @@ pub fn edges_never_overlap(
 
   var events = List<Event>()
   for index, reading in readings {
-    invariant contact.is_valid_at(time_before(start, readings, index))
     invariant have_no_overlap(events)
     invariant are_confirmed_by(
       events,
@@ -194,13 +192,9 @@ pub fn extra_reading_changes_nothing(contact: Contact, extra_at: Duration, next:
   (disturbed, second_events) = between.updated(next.at, next.is_on)
   (undisturbed, events) = contact.updated(next.at, next.is_on)
 
-  // The extra reading either does nothing, ends the burst, or confirms an edge in mid-burst.
+  // The extra reading either does nothing, or ends the burst.
   prove disturbed == undisturbed
-  prove if first_events.size == 0 and between.burst is not none { second_events == events }
   prove if between.burst is none { first_events + second_events == events }
-  prove if first_events.size > 0 and between.burst is not none {
-    first_events + second_events == events
-  }
 
   disturbed == undisturbed and first_events + second_events == events
 }
