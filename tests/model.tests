@@ -1,7 +1,9 @@
 // Compares the package with a slow model, which has no deadlines or shortcuts, and looks at every
 // input on every tick. A tick is a microsecond.
 
-import debounce { BounceTimes, Burst, Debouncer, Edge, Event, Fault, Input, Method, Pair, Relation }
+import debounce {
+  BounceTimes, Burst, Debouncer, Edge, Event, Fault, Input, Method, Pair, Relation, Status,
+}
 import random
 import ./helpers { status_of }
 
@@ -13,13 +15,16 @@ data ModelInput {
   // The ticks of the flickers in the burst that's under way.
   flickers: List<Int> = [],
   last_flicker: Int? = none,
-  ended: List<Burst> = [],
+  last_burst: Burst? = none,
+  glitches: Int = 0,
   // These are for off, and then for on. Each counts up on a burst's ticks at its own level, and
   // down on those at the other.
   counters: [Int; 2] = [0, 0],
   is_chattering: Bool = false,
   // These are for turning off, and then for turning on.
   bounces: [List<Int>; 2] = [[], []],
+  baselines: [Duration?; 2],
+  recent: [Duration?; 2] = [none, none],
   is_worn: [Bool; 2] = [false, false],
 }
 
@@ -70,14 +75,16 @@ fn ModelInput.finish(edit self, tick: Int, edit events: List<Event>) {
     was_worn = @is_worn.has(true)
     @add_bounce(bounce)
     announce(:worn(@input.bit), was_worn, @is_worn.has(true), tick, edit events)
+  } else {
+    @glitches += 1
   }
 
   started_at = @flickers[0] * 1us
-  @ended.push(Burst {
+  @last_burst = Burst {
     started_at,
     last_flicker: started_at + bounce * 1us,
     flickers: @flickers.size,
-  })
+  }
 
   @flickers.clear()
 }
@@ -98,6 +105,23 @@ fn ModelInput.add_bounce(edit self, bounce: Int) {
   limit = baseline * @input.wear_factor + @input.wear_margin.micros()
   if recent > limit { @is_worn[way] = true }
   if 2 * recent <= baseline + limit { @is_worn[way] = false }
+  @baselines[way] = baseline * 1us
+  @recent[way] = recent * 1us
+}
+
+fn ModelInput.status(self) -> Status {
+  Status {
+    is_on: @level,
+    is_bouncing: @flickers.size > 0,
+    wait: @wait * 1us,
+    last_burst: @last_burst,
+    changes: @bounces[0].size + @bounces[1].size,
+    glitches: @glitches,
+    recent_bounce: BounceTimes { turning_off: @recent[0], turning_on: @recent[1] },
+    baseline: BounceTimes { turning_off: @baselines[0], turning_on: @baselines[1] },
+    is_worn: @is_worn.has(true),
+    is_chattering: @is_chattering,
+  }
 }
 
 data ModelPair { pair: Pair, ticks_apart: Int = 0 }
@@ -128,25 +152,34 @@ fn level_in(word: u64, input: Input) -> Bool {
 // Some settings, and the word at each tick.
 data Recording { inputs: List<Input>, pairs: List<Pair>, words: List<u64> }
 
-// Returns the model's events, and its inputs as they end up.
-fn Recording.modeled(self) -> (List<Event>, List<ModelInput>) {
-  var inputs = @inputs.map(input => {
-    level = level_in(@words[0], input)
-    ModelInput { input, raw: level, level, wait: (input.first_wait else input.max_wait).micros() }
+data Model { inputs: List<ModelInput>, pairs: List<ModelPair> }
+
+fn Model.new(recording: Recording) -> Model {
+  inputs = recording.inputs.map(input => {
+    level = level_in(recording.words[0], input)
+    wait = (input.first_wait else input.max_wait).micros()
+    baselines = [input.baseline.turning_off, input.baseline.turning_on]
+    ModelInput { input, raw: level, level, wait, baselines }
   })
 
-  var pairs = @pairs.map(pair => ModelPair { pair }), events = List<Event>()
-  for tick, word in @words {
-    for edit input in inputs { input.tick(tick, word, edit events) }
-    for edit pair in pairs { pair.tick(tick, inputs, edit events) }
-  }
+  Model { inputs, pairs: recording.pairs.map(pair => ModelPair { pair }) }
+}
 
-  (events, inputs)
+fn Model.tick(edit self, tick: Int, word: u64) -> List<Event> {
+  var events = List<Event>()
+  for edit input in @inputs { input.tick(tick, word, edit events) }
+  for edit pair in @pairs { pair.tick(tick, @inputs, edit events) }
+  events
 }
 
 fn random_input(edit rng: random.Rng, bit: Int) -> Input {
   min_wait = rng.between(1, 4)
   max_wait = min_wait + rng.below(12)
+  baseline = BounceTimes {
+    turning_on: if rng.chance(0.5) { 1us } else { none },
+    turning_off: if rng.chance(0.3) { 2us } else { none },
+  }
+
   Input {
     bit,
     method: Method.all[rng.below(3)],
@@ -154,7 +187,7 @@ fn random_input(edit rng: random.Rng, bit: Int) -> Input {
     min_wait: min_wait * 1us,
     max_wait: max_wait * 1us,
     first_wait: if rng.chance(0.5) { min_wait * 1us } else { none },
-    baseline: if rng.chance(0.5) { BounceTimes { turning_on: 1us } } else { BounceTimes {} },
+    baseline,
     wear_factor: rng.between(1, 2),
     wear_margin: rng.below(3) * 1us,
     max_burst: rng.below(40) * 1us,
@@ -188,59 +221,68 @@ const recording_count = 200
 
 type Sampling = every_tick | changes_and_deadlines | changes_only
 
-test "the events are the model's, however often the word is sampled" {
+// A program that uses the package, with the model's events that it has yet to hear of.
+type Caller { sampling: Sampling, debouncer: Debouncer, unheard: List<Event> = [] }
+
+test "each sample gives the model's events, statuses and faults, however often the word is sampled" {
   set_time_limit(120s)
   recording = random_recording(each(0..recording_count))
-  (expected, models) = recording.modeled()
   words = recording.words
-  for sampling in Sampling.all {
-    var debouncer = Debouncer.new(recording.inputs, 0s, words[0], recording.pairs)
-    var events = List<Event>()
-    for tick in 1..words.size {
-      now = tick * 1us
-      is_needed = words[tick] != words[tick - 1] or tick == words.size - 1
-      is_sampled = match sampling {
+  var model = Model.new(recording), faults = Set<Fault>()
+  var callers = Sampling.all.map(sampling => {
+    Caller { sampling, debouncer: Debouncer.new(recording.inputs, 0s, words[0], recording.pairs) }
+  })
+
+  for tick, word in words {
+    now = tick * 1us
+    events = model.tick(tick, word)
+    follow_faults(edit faults, events)
+    is_needed = word != words.get(tick - 1) or tick == words.size - 1
+    for edit caller in callers {
+      caller.unheard.extend(events)
+      is_sampled = match caller.sampling {
         :every_tick => true
-        :changes_and_deadlines => is_needed or debouncer.next_deadline == now
+        :changes_and_deadlines => is_needed or caller.debouncer.next_deadline == now
         :changes_only => is_needed
       }
 
-      if not is_sampled { continue }
-      for event in debouncer.update(now, words[tick]) {
-        // A caller that keeps to the deadlines hears of everything at once.
-        expect sampling is :changes_only or event.confirmed_at() == now
-        events.push(event)
+      if is_sampled {
+        expect caller.debouncer.update(now, word) == caller.unheard
+        caller.unheard.clear()
+        expect_state(caller.debouncer, model, faults)
       }
-    }
 
-    expect events == expected
-    expect Set.of(debouncer.faults()) == standing_faults(expected)
-    for model in models {
-      status = status_of(debouncer, model.input.bit)
-      expect status.is_bouncing == (model.flickers.size > 0) and status.wait == model.wait * 1us
-      expect status.last_burst == model.ended.last()
-      expect status.changes == model.ended.count(burst => burst.flickers % 2 == 1)
-      expect status.changes + status.glitches == model.ended.size
+      // A caller that keeps to the deadlines hears of everything at once.
+      expect caller.sampling is :changes_only or caller.unheard == []
     }
   }
 }
 
-fn standing_faults(events: [Event]) -> Set<Fault> {
-  var faults = Set<Fault>()
+fn expect_state(debouncer: Debouncer, model: Model, faults: Set<Fault>) {
+  listed = debouncer.faults()
+  expect listed.size == faults.size and Set.of(listed) == faults
+  for input in model.inputs {
+    expect status_of(debouncer, input.input.bit) == input.status()
+  }
+}
+
+fn follow_faults(edit faults: Set<Fault>, events: [Event]) {
   for event in events {
     if event is :flagged(fault, _) { faults.add(fault) }
     if event is :cleared(fault, _) { faults.swap_remove(fault) }
   }
-
-  faults
 }
 
 test "the recordings reach every kind of fault, and clear it" {
   set_time_limit(120s)
   var cleared = Set<Fault>()
   for seed in 0..recording_count {
-    for event in random_recording(seed).modeled().0 {
-      if event is :cleared(fault, _) { cleared.add(fault) }
+    recording = random_recording(seed)
+    var model = Model.new(recording)
+    for tick, word in recording.words {
+      for event in model.tick(tick, word) {
+        if event is :cleared(fault, _) { cleared.add(fault) }
+      }
     }
   }
 
