@@ -1,13 +1,16 @@
 # Notes
 
 ## Open questions
-None.
+- Should a flagged pair be cleared if its contacts agree for no time at all? That takes an `:eager`
+  edge at the very instant of another edge. Today it's cleared, and flagged again at that instant.
+  Noise on another input can bring a sample between the two edges, so by rule 4 the only other
+  choice is to hold the clear back until a later sample, which would make ordinary clears late.
 
 ## Rules that must always hold
 1. I never get two "on" edges or two "off" edges in a row from one input.
 2. An edge is dated from the first flicker of its burst, however late it's confirmed.
 3. A learned waiting time never leaves the limits that I set.
-4. One input's noise never affects an unrelated input.
+4. One input's noise never affects an unrelated input, or a pair that it isn't in.
 5. A change that holds still for my longest wait is never lost.
 6. Paired contacts are flagged when they disagree for too long, and not before.
 7. With settle or integrate, an edge is never dated before that input's previous edge was confirmed.
@@ -23,6 +26,8 @@ None.
 - A worn contact is cleared once its bounce is halfway back from its limit to its baseline.
 - Glitches are counted, but aren't taken for wear, since they may come from outside the contact.
 - A pair's disagreement is timed from confirmations, or from the first word if it disagrees there.
-- A pair's timer starts again whenever its contacts agree, however briefly. Edges that are confirmed
-  at the same time in one call count as one move.
+- A pair's timer starts again whenever its contacts agree for any length of time, however brief.
+  Edges that are confirmed at the same time count as one move for the timer, even in different calls.
+- A flagged pair is cleared as soon as it agrees. If an `:eager` first flicker parts it at that same
+  instant, it's flagged again at once. Two edges at one deadline, or from one word, don't clear it.
 - An input may be in several pairs.

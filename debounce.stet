@@ -7,7 +7,7 @@ pub module
 must only panic explicitly
 
 import ./core/contact { Contact }
-import ./core/event { events_of, is_in_order, merge }
+import ./core/event { events_of, is_in_order, merge, moves_of }
 import ./core/pair_watch { PairWatch }
 import ./core/settings
 
@@ -123,7 +123,7 @@ pub fn Debouncer.faults(self) -> List<Fault> {
   }
 
   for watch in @watches {
-    if watch.is_flagged() { faults.push(watch.fault()) }
+    if watch.is_flagged { faults.push(watch.fault()) }
   }
 
   faults
@@ -158,7 +158,11 @@ fn update_watches(edit watches: [PairWatch], now: Duration, edit events: List<Ev
   claim if is_in_order(old events) { is_in_order(events) }
   claim every bit: Bit { events_of(bit, events) == events_of(bit, old events) }
 
-  for edit watch in watches { merge(edit events, watch.update(now, events)) }
+  for edit watch in watches {
+    first = moves_of(watch.pair.first, events)
+    second = moves_of(watch.pair.second, events)
+    merge(edit events, watch.update(now, first, second))
+  }
 }
 
 fn earliest_deadline(contacts: [Contact], watches: [PairWatch]) -> Duration? {

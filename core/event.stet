@@ -64,6 +64,28 @@ pub spec fn level_after(was_on: Bool, events: [Event]) -> Bool? {
   if edge.is_on != level { edge.is_on } else { none }
 }
 
+// The edges that one sample gives an input. There's at most one from a burst that ended at its
+// deadline, and then one from `eager` at the first flicker of the next.
+pub data Moves { at_deadline: Duration? = none, at_flicker: Bool = false }
+
+// Picks an input's edges out of a sample's events.
+pub fn moves_of(bit: Bit, events: [Event]) -> Moves {
+  var moves = Moves {}
+  for event in events {
+    if event is :edge(edge) and edge.bit == bit { moves = moves.with_edge(edge) }
+  }
+
+  moves
+}
+
+fn Moves.with_edge(self, edge: Edge) -> Moves {
+  if edge.confirmed_at == edge.started_at {
+    Moves { ..self, at_flicker: true }
+  } else {
+    Moves { ..self, at_deadline: edge.confirmed_at }
+  }
+}
+
 // Adds more events to a list that's in order of confirmation.
 pub fn merge(edit events: List<Event>, more: [Event]) {
   claim if is_in_order(old events) { is_in_order(events) }

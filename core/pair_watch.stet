@@ -1,12 +1,17 @@
 // Times how long a pair's reported levels disagree. It only reads edges, so being in a pair never
 // changes how an input is debounced.
 
-import ./event { Event, Fault }
+import ./event { Event, Fault, Moves }
 import ./settings { Pair }
 
-type State = agreeing | disagreeing_since(Duration) | flagged
-
-pub type PairWatch { pair: Pair, first_is_on: Bool, second_is_on: Bool, state: State }
+pub type PairWatch {
+  pub readonly pair: Pair,
+  pub readonly is_agreeing: Bool,
+  pub readonly is_flagged: Bool = false,
+  // When the latest disagreement began, and when the contacts last came to agree.
+  parted_at: Duration,
+  met_at: Duration,
+}
 
 pub fn PairWatch.new(
   pair: Pair,
@@ -14,61 +19,63 @@ pub fn PairWatch.new(
   first_is_on: Bool,
   second_is_on: Bool,
 ) -> PairWatch {
-  state: State = if pair.agrees(first_is_on, second_is_on) {
-    :agreeing
-  } else {
-    :disagreeing_since(now)
-  }
-
-  PairWatch { pair, first_is_on, second_is_on, state }
+  is_agreeing = pair.agrees(first_is_on, second_is_on)
+  PairWatch { pair, is_agreeing, parted_at: now, met_at: now }
 }
 
-// Reads the events since the last call, in order of confirmation, and returns the pair's own.
-pub fn PairWatch.update(edit self, now: Duration, input_events: [Event]) -> List<Event> {
+// Takes the edges that a sample gave each contact, and returns the pair's own events.
+//
+// Edges at deadlines are judged before those that the sample's word caused, even at the same
+// instant. Noise on another input could have brought a sample between the two, and mustn't matter.
+pub fn PairWatch.update(edit self, now: Duration, first: Moves, second: Moves) -> List<Event> {
   claim every event in result {
     event is :flagged(:disagreeing(_, _), _) | :cleared(:disagreeing(_, _), _)
   }
 
-  var events = List<Event>(), changed_at: Duration? = none
-  for event in input_events {
-    :edge(edge) = event else continue
-    if edge.bit != @pair.first and edge.bit != @pair.second { continue }
-
-    // Edges at the same instant are judged together. Otherwise two contacts that are shorted
-    // together would seem to agree for a moment each time that they moved.
-    if changed_at is some(at) and at < edge.confirmed_at { @judge(at, edit events) }
-    if edge.bit == @pair.first { @first_is_on = edge.is_on } else { @second_is_on = edge.is_on }
-    changed_at = edge.confirmed_at
+  // When both contacts move together, they agree no more and no less than they did.
+  var events = List<Event>()
+  if first.at_deadline is some(a) and second.at_deadline is some(b) {
+    if a != b {
+      @move_one(min(a, b), edit events)
+      @move_one(max(a, b), edit events)
+    }
+  } else if (first.at_deadline else second.at_deadline) is some(at) {
+    @move_one(at, edit events)
   }
 
-  if changed_at is some(at) { @judge(at, edit events) }
+  if first.at_flicker != second.at_flicker { @move_one(now, edit events) }
   @flag_if_overdue(now, edit events)
   events
 }
 
 // Returns when the pair will be flagged, if neither contact moves.
 pub fn PairWatch.deadline(self) -> Duration? {
-  if @state is :disagreeing_since(since) { since + @pair.timeout } else { none }
+  if @is_timing() { @parted_at + @pair.timeout } else { none }
 }
-
-pub fn PairWatch.is_flagged(self) -> Bool { @state is :flagged }
 
 pub fn PairWatch.fault(self) -> Fault { :disagreeing(@pair.first, @pair.second) }
 
-// Takes account of the levels having changed at a given time.
-fn PairWatch.judge(edit self, at: Duration, edit events: List<Event>) {
+fn PairWatch.is_timing(self) -> Bool { not @is_agreeing and not @is_flagged }
+
+// Takes account of one contact having moved without the other.
+fn PairWatch.move_one(edit self, at: Duration, edit events: List<Event>) {
   @flag_if_overdue(at, edit events)
-  if @pair.agrees(@first_is_on, @second_is_on) {
-    if @is_flagged() { events.push(:cleared(@fault(), at)) }
-    @state = :agreeing
-  } else if @state is :agreeing {
-    @state = :disagreeing_since(at)
+  @is_agreeing = not @is_agreeing
+  if @is_agreeing {
+    if @is_flagged { events.push(:cleared(@fault(), at)) }
+    @is_flagged = false
+    @met_at = at
+  } else if at > @met_at {
+    // If they agreed for no time at all, the old disagreement goes on.
+    @parted_at = at
   }
 }
 
 fn PairWatch.flag_if_overdue(edit self, now: Duration, edit events: List<Event>) {
-  if @state is :disagreeing_since(since) and now - since >= @pair.timeout {
-    @state = :flagged
-    events.push(:flagged(@fault(), since + @pair.timeout))
+  if @is_timing() and now - @parted_at >= @pair.timeout {
+    @is_flagged = true
+
+    // A flag that was cleared by an agreement of no length comes back at that instant.
+    events.push(:flagged(@fault(), max(@parted_at + @pair.timeout, @met_at)))
   }
 }

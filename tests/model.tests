@@ -28,14 +28,16 @@ data ModelInput {
   is_worn: [Bool; 2] = [false, false],
 }
 
-fn ModelInput.tick(edit self, tick: Int, word: u64, edit events: List<Event>) {
+fn ModelInput.tick(edit self, tick: Int, edit events: List<Event>) {
   if @flickers.last() is some(last) {
     @counters[Int(@raw)] += 1
     @counters[Int(not @raw)] = max(@counters[Int(not @raw)] - 1, 0)
     is_over = if @input.method is :integrate { @counters.has(@wait) } else { tick - last == @wait }
     if is_over { @finish(tick, edit events) }
   }
+}
 
+fn ModelInput.read_word(edit self, tick: Int, word: u64, edit events: List<Event>) {
   if level_in(word, @input) == @raw { return }
 
   @raw = not @raw
@@ -124,19 +126,18 @@ fn ModelInput.status(self) -> Status {
   }
 }
 
-data ModelPair { pair: Pair, ticks_apart: Int = 0 }
+// `ticks_apart` is for how many whole ticks in a row the contacts have disagreed.
+data ModelPair { pair: Pair, ticks_apart: Int = 0, is_flagged: Bool = false }
 
-fn ModelPair.tick(edit self, tick: Int, inputs: [ModelInput], edit events: List<Event>) {
-  fault = Fault.disagreeing(@pair.first, @pair.second)
-  if @ticks_apart * 1us == @pair.timeout { events.push(:flagged(fault, tick * 1us)) }
-
+fn ModelPair.is_apart(self, inputs: [ModelInput]) -> Bool {
   on_count = inputs.count(each => each.level and [@pair.first, @pair.second].has(each.input.bit))
-  if (on_count == 1) == (@pair.should_be is :opposite) {
-    announce(fault, @ticks_apart * 1us >= @pair.timeout, false, tick, edit events)
-    @ticks_apart = 0
-  } else {
-    @ticks_apart += 1
-  }
+  (on_count == 1) != (@pair.should_be is :opposite)
+}
+
+fn ModelPair.judge(edit self, tick: Int, inputs: [ModelInput], edit events: List<Event>) {
+  is_overdue = @is_apart(inputs) and @ticks_apart * 1us >= @pair.timeout
+  announce(:disagreeing(@pair.first, @pair.second), @is_flagged, is_overdue, tick, edit events)
+  @is_flagged = is_overdue
 }
 
 fn announce(fault: Fault, had_it: Bool, has_it: Bool, tick: Int, edit events: List<Event>) {
@@ -165,11 +166,40 @@ fn Model.new(recording: Recording) -> Model {
   Model { inputs, pairs: recording.pairs.map(pair => ModelPair { pair }) }
 }
 
+// Lets the last tick pass, and then reads a word. Pairs are judged at each stage.
 fn Model.tick(edit self, tick: Int, word: u64) -> List<Event> {
   var events = List<Event>()
-  for edit input in @inputs { input.tick(tick, word, edit events) }
-  for edit pair in @pairs { pair.tick(tick, @inputs, edit events) }
-  events
+  if tick > 0 {
+    for edit pair in @pairs {
+      pair.ticks_apart = if pair.is_apart(@inputs) { pair.ticks_apart + 1 } else { 0 }
+    }
+  }
+
+  @judge_pairs(tick, edit events)
+  for edit input in @inputs { input.tick(tick, edit events) }
+  @judge_pairs(tick, edit events)
+  for edit input in @inputs { input.read_word(tick, word, edit events) }
+  @judge_pairs(tick, edit events)
+  events.sorted_by(event => @place_in_list(event))
+}
+
+fn Model.judge_pairs(edit self, tick: Int, edit events: List<Event>) {
+  for edit pair in @pairs { pair.judge(tick, @inputs, edit events) }
+}
+
+// Inputs come in the order that they were listed, and then pairs.
+fn Model.place_in_list(self, event: Event) -> Int {
+  place = match event {
+    :edge(edge) => @inputs.find_where(each => each.input.bit == edge.bit)
+    :flagged(fault, _) | :cleared(fault, _) => match fault {
+      :worn(bit) | :chattering(bit) => @inputs.find_where(each => each.input.bit == bit)
+      :disagreeing(first, second) => @pairs
+        .find_where(each => each.pair.first == first and each.pair.second == second)
+        .map(index => @inputs.size + index)
+    }
+  }
+
+  place else panic("each event is from an input or a pair")
 }
 
 fn random_input(edit rng: random.Rng, bit: Int) -> Input {

@@ -54,6 +54,46 @@ test "shorted contacts that move at the same instant never agree" {
   expect without_edges(events) == [:flagged(:disagreeing(0, 1), 100ms)]
 }
 
+// Bit 0 is confirmed 10ms after it moves, and bit 1 at once. Bit 2 is in no pair.
+fn mixed_door() -> Debouncer {
+  settling = Input { bit: 0, min_wait: 10ms, max_wait: 10ms }
+  eager = Input { ..settling, bit: 1, method: :eager }
+  Debouncer.new([settling, eager, Input { bit: 2 }], 0s, 0b010, [pair])
+}
+
+test "an agreement of no length doesn't put off the flag, even if another input samples it" {
+  samples: List<(Int, u64)> = each(
+    [(50, 0b011), (60, 0b001), (500, 0b001)],
+    [(50, 0b011), (60, 0b111), (60, 0b101), (500, 0b101)],
+    [(50, 0b011), (60, 0b011), (60, 0b001), (500, 0b001)],
+  )
+  var door = mixed_door()
+  expect without_edges(feed(edit door, samples)) == [:flagged(:disagreeing(0, 1), 100ms)]
+}
+
+test "an agreement of a microsecond starts the timer again" {
+  var door = mixed_door()
+  events = door.update(50ms, 0b011) + door.update(60_001us, 0b001) + door.update(500ms, 0b001)
+  expect without_edges(events) == [:flagged(:disagreeing(0, 1), 160_001us)]
+}
+
+test "a flag that's cleared by an agreement of no length comes straight back" {
+  var door = mixed_door()
+  expect feed(edit door, [(150, 0b011)]) == [:flagged(:disagreeing(0, 1), 100ms)]
+
+  samples: List<(Int, u64)> = each([(160, 0b001)], [(160, 0b111), (160, 0b101)])
+  expect without_edges(feed(edit door, samples))
+    == [:cleared(:disagreeing(0, 1), 160ms), :flagged(:disagreeing(0, 1), 160ms)]
+  expect door.faults() == [:disagreeing(0, 1)]
+}
+
+test "shorted eager contacts are flagged on time, even if each has an interrupt of its own" {
+  eager = inputs.map(input => Input { ..input, method: :eager })
+  var changeover = Debouncer.new(eager, 0s, 0b00, [Pair { ..pair, should_be: :opposite }])
+  events = feed(edit changeover, [(40, 0b01), (40, 0b11), (80, 0b10), (80, 0b00), (900, 0b00)])
+  expect without_edges(events) == [:flagged(:disagreeing(0, 1), 100ms)]
+}
+
 test "a pair needs two different inputs and a timeout, and can't be repeated" {
   expect Debouncer.new(inputs, 0s, 0, [Pair { ..pair, first: 7 }]) fails :not_an_input(7)
   expect Debouncer.new(inputs, 0s, 0, [Pair { ..pair, second: 7 }]) fails :not_an_input(7)
