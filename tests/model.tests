@@ -150,14 +150,16 @@ fn level_in(word: u64, input: Input) -> Bool {
   is_low == input.is_active_low
 }
 
-// Some settings, and the word at each tick.
-data Recording { inputs: List<Input>, pairs: List<Pair>, words: List<u64> }
+data Sample { tick: Int, word: u64 }
 
-data Model { inputs: List<ModelInput>, pairs: List<ModelPair> }
+// Some settings, a first word, and then at least one sample for each tick from 0.
+data Recording { inputs: List<Input>, pairs: List<Pair>, first_word: u64, samples: List<Sample> }
+
+data Model { inputs: List<ModelInput>, pairs: List<ModelPair>, tick: Int = 0 }
 
 fn Model.new(recording: Recording) -> Model {
   inputs = recording.inputs.map(input => {
-    level = level_in(recording.words[0], input)
+    level = level_in(recording.first_word, input)
     wait = (input.first_wait else input.max_wait).micros()
     baselines = [input.baseline.turning_off, input.baseline.turning_on]
     ModelInput { input, raw: level, level, wait, baselines }
@@ -166,21 +168,30 @@ fn Model.new(recording: Recording) -> Model {
   Model { inputs, pairs: recording.pairs.map(pair => ModelPair { pair }) }
 }
 
-// Lets the last tick pass, and then reads a word. Pairs are judged at each stage.
-fn Model.tick(edit self, tick: Int, word: u64) -> List<Event> {
+// Lets a tick pass if the sample is from the next one, and then reads its word. Pairs are judged at
+// each stage.
+fn Model.update(edit self, sample: Sample) -> List<Event> {
+  Sample { tick, word } = sample
   var events = List<Event>()
-  if tick > 0 {
+  if tick > @tick {
+    @tick = tick
     for edit pair in @pairs {
       pair.ticks_apart = if pair.is_apart(@inputs) { pair.ticks_apart + 1 } else { 0 }
     }
+
+    @judge_pairs(tick, edit events)
+    for edit input in @inputs { input.tick(tick, edit events) }
+    @judge_pairs(tick, edit events)
   }
 
-  @judge_pairs(tick, edit events)
-  for edit input in @inputs { input.tick(tick, edit events) }
-  @judge_pairs(tick, edit events)
   for edit input in @inputs { input.read_word(tick, word, edit events) }
   @judge_pairs(tick, edit events)
-  events.sorted_by(event => @place_in_list(event))
+  events
+}
+
+// Returns events in the order that one call gives them.
+fn Model.in_order(self, events: [Event]) -> List<Event> {
+  events.sorted_by(event => (event.confirmed_at(), @place_in_list(event)))
 }
 
 fn Model.judge_pairs(edit self, tick: Int, edit events: List<Event>) {
@@ -224,7 +235,8 @@ fn random_input(edit rng: random.Rng, bit: Int) -> Input {
   }
 }
 
-// The noise comes in spells, from nearly still to constant. Bit 9 isn't an input.
+// The noise comes in spells, from nearly still to constant. Bit 9 isn't an input. A quarter of the
+// samples are followed by another at the same time.
 fn random_recording(seed: Int) -> Recording {
   var rng = random.new(seed)
   inputs = [63, 0, 5].map(bit => random_input(edit rng, bit))
@@ -232,19 +244,21 @@ fn random_recording(seed: Int) -> Recording {
     Pair { first, second, should_be: Relation.all[rng.below(2)], timeout: rng.between(1, 30) * 1us }
   })
 
-  var words = List<u64>(), word = rng.next()
-  for _ in 0..20 {
+  first_word = rng.next()
+  var samples = List<Sample>(), word = first_word, tick = 0
+  for spell in 1..=20 {
     flicker_odds = rng.between(2, 30)
-    for _ in 0..150 {
+    while tick < spell * 150 {
       for bit in [0, 5, 9, 63] {
         if rng.below(flicker_odds) == 0 { word ^= u64(1) << bit }
       }
 
-      words.push(word)
+      samples.push(Sample { tick, word })
+      if rng.chance(0.75) { tick += 1 }
     }
   }
 
-  Recording { inputs, pairs, words }
+  Recording { inputs, pairs, first_word, samples }
 }
 
 const recording_count = 200
@@ -257,17 +271,17 @@ type Caller { sampling: Sampling, debouncer: Debouncer, unheard: List<Event> = [
 test "each sample gives the model's events, statuses and faults, however often the word is sampled" {
   set_time_limit(120s)
   recording = random_recording(each(0..recording_count))
-  words = recording.words
+  Recording { inputs, pairs, first_word, samples } = recording
   var model = Model.new(recording), faults = Set<Fault>()
   var callers = Sampling.all.map(sampling => {
-    Caller { sampling, debouncer: Debouncer.new(recording.inputs, 0s, words[0], recording.pairs) }
+    Caller { sampling, debouncer: Debouncer.new(inputs, 0s, first_word, pairs) }
   })
 
-  for tick, word in words {
-    now = tick * 1us
-    events = model.tick(tick, word)
+  for index, sample in samples {
+    (now, word) = (sample.tick * 1us, sample.word)
+    events = model.update(sample)
     follow_faults(edit faults, events)
-    is_needed = word != words.get(tick - 1) or tick == words.size - 1
+    is_needed = word != (samples.get(index - 1)?.word else first_word) or index == samples.size - 1
     for edit caller in callers {
       caller.unheard.extend(events)
       is_sampled = match caller.sampling {
@@ -277,7 +291,7 @@ test "each sample gives the model's events, statuses and faults, however often t
       }
 
       if is_sampled {
-        expect caller.debouncer.update(now, word) == caller.unheard
+        expect caller.debouncer.update(now, word) == model.in_order(caller.unheard)
         caller.unheard.clear()
         expect_state(caller.debouncer, model, faults)
       }
@@ -303,18 +317,24 @@ fn follow_faults(edit faults: Set<Fault>, events: [Event]) {
   }
 }
 
-test "the recordings reach every kind of fault, and clear it" {
+test "the recordings reach every kind of fault, clear it, and flag a pair again at once" {
   set_time_limit(120s)
-  var cleared = Set<Fault>()
+  var cleared = Set<Fault>(), came_straight_back = Set<Fault>()
   for seed in 0..recording_count {
     recording = random_recording(seed)
-    var model = Model.new(recording)
-    for tick, word in recording.words {
-      for event in model.tick(tick, word) {
-        if event is :cleared(fault, _) { cleared.add(fault) }
+    var model = Model.new(recording), cleared_at = Map<Fault, Duration>()
+    for sample in recording.samples {
+      for event in model.update(sample) {
+        if event is :cleared(fault, at) { cleared_at[fault] = at }
+        if event is :flagged(fault, at) and cleared_at.get(fault) == at {
+          came_straight_back.add(fault)
+        }
       }
     }
+
+    cleared.extend(cleared_at.keys())
   }
 
   expect cleared.has(:worn(0)) and cleared.has(:chattering(0)) and cleared.has(:disagreeing(0, 63))
+  expect came_straight_back.has(:disagreeing(0, 63))
 }
