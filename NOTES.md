@@ -17,6 +17,7 @@
 
 ## Other rules
 - A deadline that falls exactly on a sample is met before that sample's word is read.
+- A wait or a timeout that would end after the largest Duration sets no deadline.
 - Events that are confirmed at the same time in one call come in the order that their inputs were
   listed, and then those of pairs.
 - The first word is trusted. If it was read during a bounce, an edge soon corrects it.

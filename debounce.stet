@@ -7,6 +7,7 @@ pub module
 must only panic explicitly
 
 import ./core/contact { Contact }
+import ./core/deadlines { earlier, is_no_later }
 import ./core/event { events_of, is_in_order, merge, moves_of }
 import ./core/pair_watch { PairWatch }
 import ./core/settings
@@ -172,14 +173,6 @@ fn earliest_deadline(contacts: [Contact], watches: [PairWatch]) -> Duration? {
   for contact in contacts { earliest = earlier(earliest, contact.deadline()) }
   for watch in watches { earliest = earlier(earliest, watch.deadline()) }
   earliest
-}
-
-fn earlier(first: Duration?, second: Duration?) -> Duration? {
-  if first is some(a) and second is some(b) { min(a, b) } else { first else second }
-}
-
-spec fn is_no_later(first: Duration?, second: Duration?) -> Bool {
-  if second is some(b) { first is some(a) and a <= b } else { true }
 }
 
 spec fn has_distinct_bits(contacts: [Contact]) -> Bool {

@@ -1,5 +1,6 @@
 // Debounces one input. A Contact knows nothing of any other input.
 
+import ./deadlines { deadline_after }
 import ./event { Edge, Event, Fault, is_in_order, level_after }
 import ./learning
 import ./settings { BounceTimes, Input }
@@ -156,7 +157,7 @@ pub fn Contact.updated(self, now: Duration, reads_on: Bool) -> (Contact, List<Ev
 // Returns the next time at which the contact changes if its reading doesn't.
 pub fn Contact.deadline(self) -> Duration? {
   burst = try @burst
-  burst.last_flicker + @wait_left()
+  deadline_after(burst.last_flicker, @wait_left())
 }
 
 pub fn Contact.status(self) -> Status {

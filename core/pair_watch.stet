@@ -1,6 +1,7 @@
 // Times how long a pair's reported levels disagree. It only reads edges, so being in a pair never
 // changes how an input is debounced.
 
+import ./deadlines { deadline_after }
 import ./event { Event, Fault, Moves }
 import ./settings { Pair }
 
@@ -50,7 +51,7 @@ pub fn PairWatch.update(edit self, now: Duration, first: Moves, second: Moves) -
 
 // Returns when the pair will be flagged, if neither contact moves.
 pub fn PairWatch.deadline(self) -> Duration? {
-  if @is_timing() { @parted_at + @pair.timeout } else { none }
+  if @is_timing() { deadline_after(@parted_at, @pair.timeout) } else { none }
 }
 
 pub fn PairWatch.fault(self) -> Fault { :disagreeing(@pair.first, @pair.second) }

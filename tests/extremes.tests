@@ -44,3 +44,21 @@ test "all 64 inputs can change at once" {
   confirmed_at = if method is :eager { 1s } else { 1025ms }
   expect events == List.filled_by(64, bit => on(bit, 1s, confirmed_at))
 }
+
+test "a wait or a timeout that runs past the end of time sets no deadline" {
+  var button = Debouncer.new([Input { bit: 0 }], 0s, 0)
+  expect button.update(longest, 1) == []
+  expect button.next_deadline is none
+
+  pair = Pair { first: 0, second: 1, should_be: :opposite, timeout: longest }
+  var panel = Debouncer.new([Input { bit: 0 }, Input { bit: 1 }], 1s, 0, [pair])
+  expect panel.update(longest, 0) == []
+  expect panel.next_deadline is none
+}
+
+test "a deadline at the very end of time is kept" {
+  var button = Debouncer.new([Input { bit: 0 }], 0s, 0)
+  expect button.update(longest - 25ms, 1) == []
+  expect button.next_deadline == longest
+  expect button.update(longest, 1) == [on(0, longest - 25ms, longest)]
+}

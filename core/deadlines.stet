@@ -1,0 +1,16 @@
+// A deadline is the time at which something is due, or none if it never is.
+
+// Returns when a wait ends. A sum of Durations is clamped, so one that ends after the last Duration
+// would seem to be due then, and a caller's timer would fire for it again and again.
+pub fn deadline_after(start: Duration, wait: Duration) -> Duration? {
+  end = start + wait
+  if end - start == wait { end } else { none }
+}
+
+pub fn earlier(first: Duration?, second: Duration?) -> Duration? {
+  if first is some(a) and second is some(b) { min(a, b) } else { first else second }
+}
+
+pub spec fn is_no_later(first: Duration?, second: Duration?) -> Bool {
+  if second is some(b) { first is some(a) and a <= b } else { true }
+}
