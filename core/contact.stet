@@ -219,8 +219,7 @@ fn Contact.extend_burst(edit self, burst: Burst, now: Duration) -> Event? {
   }
 
   was_chattering = @is_chattering()
-  flickers = burst.flickers.checked_add(1) else panic("a burst has fewer than 2^63 flickers")
-  @burst = Burst { ..burst, last_flicker: now, flickers }
+  @burst = Burst { ..burst, last_flicker: now, flickers: one_more(burst.flickers) }
   announce(:chattering(@input.bit), was_chattering, @is_chattering(), now)
 }
 
@@ -232,10 +231,10 @@ fn Contact.end_burst(edit self, burst: Burst, ended_at: Duration) -> List<Event>
   @other_credit = 0s
   @last_burst = burst
   if burst.is_glitch() {
-    @glitches += 1
+    @glitches = one_more(@glitches)
     @wait = learning.after_glitch(@input, @wait, burst.length())
   } else {
-    @changes += 1
+    @changes = one_more(@changes)
     @wait = learning.after_change(@input, @wait, burst.length())
     if @judge_wear(burst.length(), ended_at) is some(event) { events.push(event) }
   }
@@ -252,6 +251,11 @@ fn Contact.judge_wear(edit self, bounce: Duration, at: Duration) -> Event? {
 fn Contact.confirm(edit self, started_at: Duration, confirmed_at: Duration) -> Event {
   @is_on = not @is_on
   :edge(Edge { bit: @input.bit, is_on: @is_on, started_at, confirmed_at })
+}
+
+// A sample adds at most one to a count, so at a sample every nanosecond, it lasts for 292 years.
+fn one_more(count: Int) -> Int {
+  count.checked_add(1) else panic("a count of flickers or bursts stays below 2^63")
 }
 
 // Returns the event for a fault that has just come or gone.
