@@ -7,8 +7,8 @@ pub module
 must only panic explicitly
 
 import ./core/contact { Contact }
-import ./core/deadlines { earlier, is_no_later }
-import ./core/event { events_of, is_in_order, merge, moves_of }
+import ./core/deadlines { earlier, is_due, is_no_later }
+import ./core/event { are_on_time, events_of, is_in_order, merge, moves_of }
 import ./core/pair_watch { PairWatch }
 import ./core/settings
 
@@ -45,7 +45,9 @@ pub type Debouncer {
   claim every contact in @contacts {
     contact.is_valid_at(@now) and contact.reads_on == contact.input.reads_on(@word)
   }
-  claim every contact in @contacts { is_no_later(@next_deadline, contact.deadline()) }
+  claim every watch in @watches { watch.is_valid_at(@now) }
+  claim is_earliest_deadline(@next_deadline, @contacts, @watches)
+  claim not is_due(@next_deadline, @now)
 
 // Starts from a first sample, which gives each input its level and makes no edges.
 pub fn Debouncer.new(inputs: [Input], now: Duration, word: u64, pairs: [Pair] = []) -> Debouncer
@@ -81,6 +83,10 @@ pub fn Debouncer.update(edit self, now: Duration, word: u64) -> List<Event> fail
     @now == now and @word == word and is_in_order(result)
   }
 
+  // Only the sample itself can confirm anything before the deadline. So a caller who's never later
+  // than that gets each event at the time that it's confirmed.
+  claim if succeeds { are_on_time(result, old @next_deadline, now) }
+
   // Each input ends up just as it would have alone, and has just the events that it would have had.
   claim @contacts.size == old @contacts.size
   claim if succeeds {
@@ -91,8 +97,8 @@ pub fn Debouncer.update(edit self, now: Duration, word: u64) -> List<Event> fail
 
   if now < @now { fail TimeWentBack { latest: @now, given: now } }
   @now = now
-  is_due = @next_deadline is some(deadline) and deadline <= now
-  if word == @word and not is_due { return [] }
+  has_deadline_passed = @next_deadline is some(deadline) and deadline <= now
+  if word == @word and not has_deadline_passed { return [] }
 
   var events = update_contacts(edit @contacts, now, word)
   update_watches(edit @watches, now, edit events)
@@ -132,7 +138,14 @@ pub fn Debouncer.faults(self) -> List<Fault> {
 
 fn update_contacts(edit contacts: [Contact], now: Duration, word: u64) -> List<Event> {
   proved require has_distinct_bits(contacts), every contact in contacts { contact.is_valid_at(now) }
-  claim is_in_order(result)
+  claim is_in_order(result) and every contact in contacts { not is_due(contact.deadline(), now) }
+  claim every event in result { event.confirmed_at() <= now }
+  claim every deadline: Duration? {
+    if every before in old contacts { is_no_later(deadline, before.deadline()) } {
+      are_on_time(result, deadline, now)
+    }
+  }
+
   claim every index, before in old contacts {
     acted_alone(before, now, word, contacts[index], result)
   }
@@ -156,10 +169,26 @@ fn update_contacts(edit contacts: [Contact], now: Duration, word: u64) -> List<E
 }
 
 fn update_watches(edit watches: [PairWatch], now: Duration, edit events: List<Event>) {
+  proved require every watch in watches { watch.is_valid_at(now) }
+  proved require every event in events { event.confirmed_at() <= now }
   claim if is_in_order(old events) { is_in_order(events) }
   claim every bit: Bit { events_of(bit, events) == events_of(bit, old events) }
+  claim every watch in watches { watch.is_valid_at(now) and not is_due(watch.deadline(), now) }
+  claim every deadline: Duration? {
+    if are_on_time(old events, deadline, now)
+        and every before in old watches { is_no_later(deadline, before.deadline()) } {
+      are_on_time(events, deadline, now)
+    }
+  }
 
-  for edit watch in watches {
+  for index in 0..watches.size {
+    invariant every event in events { event.confirmed_at() <= now }
+    invariant every later in index..watches.size { watches[later] == (old watches)[later] }
+    invariant every done in 0..index {
+      watches[done].is_valid_at(now) and not is_due(watches[done].deadline(), now)
+    }
+
+    edit watch = watches[index]
     first = moves_of(watch.pair.first, events)
     second = moves_of(watch.pair.second, events)
     merge(edit events, watch.update(now, first, second))
@@ -167,12 +196,24 @@ fn update_watches(edit watches: [PairWatch], now: Duration, edit events: List<Ev
 }
 
 fn earliest_deadline(contacts: [Contact], watches: [PairWatch]) -> Duration? {
-  claim every contact in contacts { is_no_later(result, contact.deadline()) }
+  claim is_earliest_deadline(result, contacts, watches)
 
   var earliest: Duration? = none
   for contact in contacts { earliest = earlier(earliest, contact.deadline()) }
   for watch in watches { earliest = earlier(earliest, watch.deadline()) }
   earliest
+}
+
+spec fn is_earliest_deadline(
+  deadline: Duration?,
+  contacts: [Contact],
+  watches: [PairWatch],
+) -> Bool {
+  (every contact in contacts { is_no_later(deadline, contact.deadline()) })
+    and (every watch in watches { is_no_later(deadline, watch.deadline()) })
+    and (deadline is none
+      or (any contact in contacts { contact.deadline() == deadline })
+      or (any watch in watches { watch.deadline() == deadline }))
 }
 
 spec fn has_distinct_bits(contacts: [Contact]) -> Bool {

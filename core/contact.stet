@@ -1,7 +1,7 @@
 // Debounces one input. A Contact knows nothing of any other input.
 
-import ./deadlines { deadline_after }
-import ./event { Edge, Event, Fault, is_in_order, level_after }
+import ./deadlines { deadline_after, is_due }
+import ./event { Edge, Event, Fault, are_on_time, is_in_order, level_after }
 import ./learning
 import ./settings { BounceTimes, Input }
 import ./wear { Wear }
@@ -134,9 +134,10 @@ pub fn Contact.update(edit self, now: Duration, reads_on: Bool) -> List<Event> {
     }
   }
 
+  claim are_on_time(result, before.deadline(), now) and not is_due(@deadline(), now)
+
   // A reading that repeats the last one can be skipped until the deadline.
-  claim if reads_on == before.reads_on
-      and not (before.deadline() is some(deadline) and deadline <= now) {
+  claim if reads_on == before.reads_on and not is_due(before.deadline(), now) {
     identical(self, before) and result == []
   }
 

@@ -14,3 +14,13 @@ pub fn earlier(first: Duration?, second: Duration?) -> Duration? {
 pub spec fn is_no_later(first: Duration?, second: Duration?) -> Bool {
   if second is some(b) { first is some(a) and a <= b } else { true }
 }
+
+pub spec fn is_due(deadline: Duration?, now: Duration) -> Bool {
+  deadline is some(at) and at <= now
+}
+
+// Whether a sample could confirm something at a time. It's either the sample's own time, or a
+// deadline had passed by then.
+pub spec fn is_on_time(at: Duration, deadline: Duration?, now: Duration) -> Bool {
+  at == now or (is_due(deadline, at) and at <= now)
+}

@@ -1,5 +1,6 @@
 // What the package reports.
 
+import ./deadlines { is_on_time }
 import ./settings { Bit }
 
 // A confirmed change of one input.
@@ -55,6 +56,10 @@ pub spec fn is_in_order(events: [Event]) -> Bool {
   }
 }
 
+pub spec fn are_on_time(events: [Event], deadline: Duration?, now: Duration) -> Bool {
+  every event in events { is_on_time(event.confirmed_at(), deadline, now) }
+}
+
 // Follows one input's events from a level, and returns the level that they lead to. It's none if
 // any edge repeats the level before it, so it's only a level if the edges strictly alternate.
 pub spec fn level_after(was_on: Bool, events: [Event]) -> Bool? {
@@ -68,8 +73,18 @@ pub spec fn level_after(was_on: Bool, events: [Event]) -> Bool? {
 // deadline, and then one from `eager` at the first flicker of the next.
 pub data Moves { at_deadline: Duration? = none, at_flicker: Bool = false }
 
+pub spec fn Moves.are_by(self, now: Duration) -> Bool { (@at_deadline else now) <= now }
+
+pub spec fn Moves.are_on_time(self, deadline: Duration?, now: Duration) -> Bool {
+  if @at_deadline is some(at) { is_on_time(at, deadline, now) } else { true }
+}
+
 // Picks an input's edges out of a sample's events.
 pub fn moves_of(bit: Bit, events: [Event]) -> Moves {
+  claim if result.at_deadline is some(at) {
+    any event in events { event.confirmed_at() == at }
+  }
+
   var moves = Moves {}
   for event in events {
     if event is :edge(edge) and edge.bit == bit { moves = moves.with_edge(edge) }
@@ -88,6 +103,7 @@ fn Moves.with_edge(self, edge: Edge) -> Moves {
 
 // Adds more events to a list that's in order of confirmation.
 pub fn merge(edit events: List<Event>, more: [Event]) {
+  claim every event in events { (old events).has(event) or more.has(event) }
   claim if is_in_order(old events) { is_in_order(events) }
   claim every bit: Bit {
     if more.all(event => not event.is_about(bit)) {
@@ -108,6 +124,7 @@ pub fn merge(edit events: List<Event>, more: [Event]) {
 
 // Adds an event to a list that's in order of confirmation, after any that it ties with.
 fn add_in_order(edit events: List<Event>, event: Event) {
+  claim every other in events { (old events).has(other) or other == event }
   claim if is_in_order(old events) { is_in_order(events) }
   claim every bit: Bit {
     if not event.is_about(bit) {

@@ -1,8 +1,8 @@
 // Times how long a pair's reported levels disagree. It only reads edges, so being in a pair never
 // changes how an input is debounced.
 
-import ./deadlines { deadline_after }
-import ./event { Event, Fault, Moves }
+import ./deadlines { deadline_after, is_due, is_no_later }
+import ./event { Event, Fault, Moves, are_on_time }
 import ./settings { Pair }
 
 pub type PairWatch {
@@ -13,6 +13,12 @@ pub type PairWatch {
   parted_at: Duration,
   met_at: Duration,
 }
+  claim @pair.timeout > 0s
+
+// What holds between calls, where `now` is the time of the latest sample.
+pub spec fn PairWatch.is_valid_at(self, now: Duration) -> Bool {
+  @parted_at <= now and @met_at <= now
+}
 
 pub fn PairWatch.new(
   pair: Pair,
@@ -20,6 +26,8 @@ pub fn PairWatch.new(
   first_is_on: Bool,
   second_is_on: Bool,
 ) -> PairWatch {
+  require pair.timeout > 0s
+
   is_agreeing = pair.agrees(first_is_on, second_is_on)
   PairWatch { pair, is_agreeing, parted_at: now, met_at: now }
 }
@@ -29,8 +37,20 @@ pub fn PairWatch.new(
 // Edges at deadlines are judged before those that the sample's word caused, even at the same
 // instant. Noise on another input could have brought a sample between the two, and mustn't matter.
 pub fn PairWatch.update(edit self, now: Duration, first: Moves, second: Moves) -> List<Event> {
+  proved require @is_valid_at(now), first.are_by(now), second.are_by(now)
+  claim @is_valid_at(now) and @pair == old @pair
   claim every event in result {
     event is :flagged(:disagreeing(_, _), _) | :cleared(:disagreeing(_, _), _)
+  }
+
+  claim every event in result { event.confirmed_at() <= now }
+  claim not is_due(@deadline(), now)
+  claim every deadline: Duration? {
+    if is_no_later(deadline, (old self).deadline())
+        and first.are_on_time(deadline, now)
+        and second.are_on_time(deadline, now) {
+      are_on_time(result, deadline, now)
+    }
   }
 
   // When both contacts move together, they agree no more and no less than they did.

@@ -111,6 +111,10 @@ pub fn check_inputs(inputs: [Input]) fails SetupError {
 }
 
 pub fn check_pairs(pairs: [Pair]) fails SetupError {
+  claim if succeeds {
+    every pair in pairs { pair.timeout > 0s }
+  }
+
   for index, pair in pairs {
     (first, second) = (pair.first, pair.second)
     if first == second { fail :paired_with_itself(first) }
