@@ -8,7 +8,9 @@ must only panic explicitly
 
 import ./core/contact { Contact }
 import ./core/deadlines { earlier, is_due, is_no_later }
-import ./core/event { are_on_time, events_of, is_in_order, merge, moves_of }
+import ./core/event {
+  Moves, are_on_time, events_of, is_about, is_in_order, merge, moves_in, moves_of,
+}
 import ./core/pair_watch { PairWatch }
 import ./core/settings
 
@@ -41,7 +43,7 @@ pub type Debouncer {
   // set a timer for this time, and sample then too. It's none if there's nothing to wait for.
   pub readonly next_deadline: Duration?,
 }
-  claim has_distinct_bits(@contacts)
+  claim has_distinct_bits(@contacts) and has_distinct_pairs(@watches)
   claim every contact in @contacts {
     contact.is_valid_at(@now) and contact.reads_on == contact.input.reads_on(@word)
   }
@@ -58,11 +60,20 @@ pub fn Debouncer.new(inputs: [Input], now: Duration, word: u64, pairs: [Pair] = 
     }
   }
 
+  claim if succeeds {
+    result.watches.size == pairs.size and every index, watch in result.watches {
+      starts_alone(watch, pairs[index], inputs, now, word)
+    }
+  }
+
   settings.check_inputs(inputs)
   settings.check_pairs(pairs)
 
   var watches = List<PairWatch>()
-  for pair in pairs {
+  for index, pair in pairs {
+    invariant watches.size == index
+    invariant every done, watch in watches { starts_alone(watch, pairs[done], inputs, now, word) }
+
     first = settings.find_input(inputs, pair.first)
     second = settings.find_input(inputs, pair.second)
     watches.push(PairWatch.new(pair, now, first.reads_on(word), second.reads_on(word)))
@@ -95,12 +106,19 @@ pub fn Debouncer.update(edit self, now: Duration, word: u64) -> List<Event> fail
     }
   }
 
+  // So does each pair, given the edges of its own two inputs.
+  claim @watches.size == old @watches.size
+  claim if succeeds {
+    every index, before in old @watches { watched_alone(before, now, @watches[index], result) }
+  }
+
   if now < @now { fail TimeWentBack { latest: @now, given: now } }
   @now = now
   has_deadline_passed = @next_deadline is some(deadline) and deadline <= now
   if word == @word and not has_deadline_passed { return [] }
 
   var events = update_contacts(edit @contacts, now, word)
+  prove every event in events { old @now <= event.confirmed_at() <= now }
   update_watches(edit @watches, now, edit events)
   @word = word
   @next_deadline = earliest_deadline(@contacts, @watches)
@@ -139,7 +157,10 @@ pub fn Debouncer.faults(self) -> List<Fault> {
 fn update_contacts(edit contacts: [Contact], now: Duration, word: u64) -> List<Event> {
   proved require has_distinct_bits(contacts), every contact in contacts { contact.is_valid_at(now) }
   claim is_in_order(result) and every contact in contacts { not is_due(contact.deadline(), now) }
-  claim every event in result { event.confirmed_at() <= now }
+  claim every event in result {
+    any contact in old contacts { is_about(event, :input(contact.input.bit)) }
+  }
+
   claim every deadline: Duration? {
     if every before in old contacts { is_no_later(deadline, before.deadline()) } {
       are_on_time(result, deadline, now)
@@ -158,7 +179,7 @@ fn update_contacts(edit contacts: [Contact], now: Duration, word: u64) -> List<E
 
     invariant every later in index..contacts.size {
       identical(contacts[later], (old contacts)[later])
-        and events_of((old contacts)[later].input.bit, events) == []
+        and events_of(:input((old contacts)[later].input.bit), events) == []
     }
 
     edit contact = contacts[index]
@@ -169,10 +190,16 @@ fn update_contacts(edit contacts: [Contact], now: Duration, word: u64) -> List<E
 }
 
 fn update_watches(edit watches: [PairWatch], now: Duration, edit events: List<Event>) {
-  proved require every watch in watches { watch.is_valid_at(now) }
-  proved require every event in events { event.confirmed_at() <= now }
+  proved require has_distinct_pairs(watches),
+    every watch in watches { can_watch(watch, now, events) }
+  proved require every watch in watches { events_of(watch.source(), events) == [] }
   claim if is_in_order(old events) { is_in_order(events) }
-  claim every bit: Bit { events_of(bit, events) == events_of(bit, old events) }
+  claim every bit: Bit {
+    events_of(:input(bit), events) == events_of(:input(bit), old events)
+  }
+
+  claim every index, before in old watches { watched_alone(before, now, watches[index], events) }
+  claim every index, before in old watches { watches[index].pair == before.pair }
   claim every watch in watches { watch.is_valid_at(now) and not is_due(watch.deadline(), now) }
   claim every deadline: Duration? {
     if are_on_time(old events, deadline, now)
@@ -182,8 +209,20 @@ fn update_watches(edit watches: [PairWatch], now: Duration, edit events: List<Ev
   }
 
   for index in 0..watches.size {
-    invariant every event in events { event.confirmed_at() <= now }
-    invariant every later in index..watches.size { watches[later] == (old watches)[later] }
+    invariant every later in index..watches.size {
+      watches[later] == (old watches)[later]
+        and events_of((old watches)[later].source(), events) == []
+    }
+
+    invariant every bit: Bit {
+      events_of(:input(bit), events) == events_of(:input(bit), old events)
+    }
+
+    invariant every done in 0..index { watches[done].pair == (old watches)[done].pair }
+    invariant every done in 0..index {
+      watched_alone((old watches)[done], now, watches[done], events)
+    }
+
     invariant every done in 0..index {
       watches[done].is_valid_at(now) and not is_due(watches[done].deadline(), now)
     }
@@ -222,6 +261,26 @@ spec fn has_distinct_bits(contacts: [Contact]) -> Bool {
   }
 }
 
+spec fn has_distinct_pairs(watches: [PairWatch]) -> Bool {
+  every index, watch in watches {
+    every other in 0..index { watches[other].source() != watch.source() }
+  }
+}
+
+// Whether a pair's watch starts from its own settings and its own inputs' levels.
+spec fn starts_alone(
+  watch: PairWatch,
+  pair: Pair,
+  inputs: [Input],
+  now: Duration,
+  word: u64,
+) -> Bool {
+  pair.timeout > 0s
+    and inputs.first_where(input => input.bit == pair.first) is some(first)
+    and inputs.first_where(input => input.bit == pair.second) is some(second)
+    and watch == PairWatch.new(pair, now, first.reads_on(word), second.reads_on(word))
+}
+
 // Whether a sample left a contact as its own bit alone would have, and gave it just those events.
 spec fn acted_alone(
   before: Contact,
@@ -231,5 +290,21 @@ spec fn acted_alone(
   events: [Event],
 ) -> Bool {
   alone = before.updated(now, before.input.reads_on(word))
-  identical(after, alone.0) and events_of(before.input.bit, events) == alone.1
+  identical(after, alone.0) and events_of(:input(before.input.bit), events) == alone.1
+}
+
+spec fn moves_for(bit: Bit, events: [Event]) -> Moves { moves_in(events_of(:input(bit), events)) }
+
+spec fn can_watch(watch: PairWatch, now: Duration, events: [Event]) -> Bool {
+  watch.can_take(moves_for(watch.pair.first, events), now)
+    and watch.can_take(moves_for(watch.pair.second, events), now)
+}
+
+// Whether a sample left a pair as its own inputs' edges alone would have, and gave it just those
+// events.
+spec fn watched_alone(before: PairWatch, now: Duration, after: PairWatch, events: [Event]) -> Bool {
+  if not can_watch(before, now, events) { return false }
+  alone =
+    before.updated(now, moves_for(before.pair.first, events), moves_for(before.pair.second, events))
+  after == alone.0 and events_of(before.source(), events) == alone.1
 }

@@ -1,7 +1,7 @@
 // Debounces one input. A Contact knows nothing of any other input.
 
 import ./deadlines { deadline_after, is_due }
-import ./event { Edge, Event, Fault, are_on_time, is_in_order, level_after }
+import ./event { Edge, Event, Fault, are_on_time, is_about, is_in_order, level_after }
 import ./learning
 import ./settings { BounceTimes, Input }
 import ./wear { Wear }
@@ -109,7 +109,7 @@ pub fn Contact.update(edit self, now: Duration, reads_on: Bool) -> List<Event> {
   spec before = old self
 
   claim @is_valid_at(now) and @input == before.input and @reads_on == reads_on
-  claim is_in_order(result) and every event in result { event.is_about(@input.bit) }
+  claim is_in_order(result) and every event in result { is_about(event, :input(@input.bit)) }
   claim level_after(before.is_on, result) == @is_on
 
   // A burst starts at a flicker, and takes in each later one until a pause serves the rest of the

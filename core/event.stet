@@ -38,16 +38,25 @@ pub fn Event.confirmed_at(self) -> Duration {
   }
 }
 
-// Whether an event belongs to one input alone. A pair's events belong to neither of its inputs.
-pub spec fn Event.is_about(self, bit: Bit) -> Bool {
-  match self {
-    :edge(edge) => edge.bit == bit
-    :flagged(fault, _) | :cleared(fault, _) => fault == :worn(bit) or fault == :chattering(bit)
+// What an event is about. A pair's events belong to neither of its inputs.
+pub type Source = input(Bit) | pair(Bit, Bit)
+
+pub spec fn source_of(fault: Fault) -> Source {
+  match fault {
+    :worn(bit) | :chattering(bit) => :input(bit)
+    :disagreeing(first, second) => :pair(first, second)
   }
 }
 
-pub spec fn events_of(bit: Bit, events: [Event]) -> [Event] {
-  events.filter(event => event.is_about(bit))
+pub spec fn is_about(event: Event, source: Source) -> Bool {
+  match event {
+    :edge(edge) => source == :input(edge.bit)
+    :flagged(fault, _) | :cleared(fault, _) => source == source_of(fault)
+  }
+}
+
+pub spec fn events_of(source: Source, events: [Event]) -> [Event] {
+  events.filter(event => is_about(event, source))
 }
 
 pub spec fn is_in_order(events: [Event]) -> Bool {
@@ -73,24 +82,33 @@ pub spec fn level_after(was_on: Bool, events: [Event]) -> Bool? {
 // deadline, and then one from `eager` at the first flicker of the next.
 pub data Moves { at_deadline: Duration? = none, at_flicker: Bool = false }
 
-pub spec fn Moves.are_by(self, now: Duration) -> Bool { (@at_deadline else now) <= now }
-
 pub spec fn Moves.are_on_time(self, deadline: Duration?, now: Duration) -> Bool {
   if @at_deadline is some(at) { is_on_time(at, deadline, now) } else { true }
 }
 
 // Picks an input's edges out of a sample's events.
 pub fn moves_of(bit: Bit, events: [Event]) -> Moves {
-  claim if result.at_deadline is some(at) {
-    any event in events { event.confirmed_at() == at }
-  }
+  claim result == moves_in(events_of(:input(bit), events))
 
   var moves = Moves {}
-  for event in events {
+  for index, event in events {
+    invariant moves == moves_in(events_of(:input(bit), events[..index]))
+
     if event is :edge(edge) and edge.bit == bit { moves = moves.with_edge(edge) }
   }
 
   moves
+}
+
+// The moves in one input's events.
+pub spec fn moves_in(events: [Event]) -> Moves {
+  claim if result.at_deadline is some(at) {
+    any event in events { event.confirmed_at() == at }
+  }
+
+  last = events.last() else return Moves {}
+  earlier = moves_in(events[..events.size - 1])
+  if last is :edge(edge) { earlier.with_edge(edge) } else { earlier }
 }
 
 fn Moves.with_edge(self, edge: Edge) -> Moves {
@@ -105,17 +123,17 @@ fn Moves.with_edge(self, edge: Edge) -> Moves {
 pub fn merge(edit events: List<Event>, more: [Event]) {
   claim every event in events { (old events).has(event) or more.has(event) }
   claim if is_in_order(old events) { is_in_order(events) }
-  claim every bit: Bit {
-    if more.all(event => not event.is_about(bit)) {
-      events_of(bit, events) == events_of(bit, old events)
+  claim every source: Source {
+    if more.all(event => not is_about(event, source)) {
+      events_of(source, events) == events_of(source, old events)
     }
   }
 
-  claim every bit: Bit {
-    if events_of(bit, old events) == []
+  claim every source: Source {
+    if events_of(source, old events) == []
         and is_in_order(more)
-        and more.all(event => event.is_about(bit)) {
-      events_of(bit, events) == more
+        and more.all(event => is_about(event, source)) {
+      events_of(source, events) == more
     }
   }
 
@@ -126,12 +144,12 @@ pub fn merge(edit events: List<Event>, more: [Event]) {
 fn add_in_order(edit events: List<Event>, event: Event) {
   claim every other in events { (old events).has(other) or other == event }
   claim if is_in_order(old events) { is_in_order(events) }
-  claim every bit: Bit {
-    if not event.is_about(bit) {
-      events_of(bit, events) == events_of(bit, old events)
-    } else if events_of(bit, old events)
+  claim every source: Source {
+    if not is_about(event, source) {
+      events_of(source, events) == events_of(source, old events)
+    } else if events_of(source, old events)
         .all(other => other.confirmed_at() <= event.confirmed_at()) {
-      events_of(bit, events) == events_of(bit, old events) + [event]
+      events_of(source, events) == events_of(source, old events) + [event]
     }
   }
 
@@ -147,11 +165,12 @@ fn add_in_order(edit events: List<Event>, event: Event) {
   events.insert(at, event)
   prove events == head + [event] + tail
   prove old events == head + tail
-  prove every bit: Bit {
-    events_of(bit, old events) == events_of(bit, head) + events_of(bit, tail)
+  prove every source: Source {
+    events_of(source, old events) == events_of(source, head) + events_of(source, tail)
   }
 
-  prove every bit: Bit {
-    events_of(bit, events) == events_of(bit, head) + events_of(bit, [event]) + events_of(bit, tail)
+  prove every source: Source {
+    events_of(source, events)
+      == events_of(source, head) + events_of(source, [event]) + events_of(source, tail)
   }
 }

@@ -2,7 +2,7 @@
 // changes how an input is debounced.
 
 import ./deadlines { deadline_after, is_due, is_no_later }
-import ./event { Event, Fault, Moves, are_on_time }
+import ./event { Event, Fault, Moves, Source, are_on_time, is_about, is_in_order }
 import ./settings { Pair }
 
 pub type PairWatch {
@@ -18,6 +18,12 @@ pub type PairWatch {
 // What holds between calls, where `now` is the time of the latest sample.
 pub spec fn PairWatch.is_valid_at(self, now: Duration) -> Bool {
   @parted_at <= now and @met_at <= now
+}
+
+// Whether an input's moves are no earlier than any that the pair has seen, and no later than now.
+pub spec fn PairWatch.can_take(self, moves: Moves, now: Duration) -> Bool {
+  at = moves.at_deadline else now
+  @is_valid_at(at) and at <= now
 }
 
 pub fn PairWatch.new(
@@ -37,13 +43,10 @@ pub fn PairWatch.new(
 // Edges at deadlines are judged before those that the sample's word caused, even at the same
 // instant. Noise on another input could have brought a sample between the two, and mustn't matter.
 pub fn PairWatch.update(edit self, now: Duration, first: Moves, second: Moves) -> List<Event> {
-  proved require @is_valid_at(now), first.are_by(now), second.are_by(now)
+  proved require @can_take(first, now), @can_take(second, now)
   claim @is_valid_at(now) and @pair == old @pair
-  claim every event in result {
-    event is :flagged(:disagreeing(_, _), _) | :cleared(:disagreeing(_, _), _)
-  }
-
-  claim every event in result { event.confirmed_at() <= now }
+  claim is_in_order(result)
+  claim every event in result { is_about(event, @source()) and event.confirmed_at() <= now }
   claim not is_due(@deadline(), now)
   claim every deadline: Duration? {
     if is_no_later(deadline, (old self).deadline())
@@ -51,6 +54,11 @@ pub fn PairWatch.update(edit self, now: Duration, first: Moves, second: Moves) -
         and second.are_on_time(deadline, now) {
       are_on_time(result, deadline, now)
     }
+  }
+
+  // A sample that moves neither contact can be skipped until the deadline.
+  claim if first == Moves {} and second == Moves {} and not is_due((old self).deadline(), now) {
+    self == old self and result == []
   }
 
   // When both contacts move together, they agree no more and no less than they did.
@@ -69,12 +77,28 @@ pub fn PairWatch.update(edit self, now: Duration, first: Moves, second: Moves) -
   events
 }
 
+// Returns what `update` would do, for claims to name.
+pub fn PairWatch.updated(
+  self,
+  now: Duration,
+  first: Moves,
+  second: Moves,
+) -> (PairWatch, List<Event>) {
+  proved require @can_take(first, now), @can_take(second, now)
+
+  var watch = self
+  events = watch.update(now, first, second)
+  (watch, events)
+}
+
 // Returns when the pair will be flagged, if neither contact moves.
 pub fn PairWatch.deadline(self) -> Duration? {
   if @is_timing() { deadline_after(@parted_at, @pair.timeout) } else { none }
 }
 
 pub fn PairWatch.fault(self) -> Fault { :disagreeing(@pair.first, @pair.second) }
+
+pub spec fn PairWatch.source(self) -> Source { :pair(@pair.first, @pair.second) }
 
 fn PairWatch.is_timing(self) -> Bool { not @is_agreeing and not @is_flagged }
 

@@ -112,7 +112,11 @@ pub fn check_inputs(inputs: [Input]) fails SetupError {
 
 pub fn check_pairs(pairs: [Pair]) fails SetupError {
   claim if succeeds {
-    every pair in pairs { pair.timeout > 0s }
+    every index, pair in pairs {
+      pair.timeout > 0s and every earlier in 0..index {
+        pairs[earlier].first != pair.first or pairs[earlier].second != pair.second
+      }
+    }
   }
 
   for index, pair in pairs {
