@@ -1,7 +1,9 @@
 // Debounces one input. A Contact knows nothing of any other input.
 
 import ./deadlines { deadline_after, is_due }
-import ./event { Edge, Event, Fault, are_on_time, is_about, is_in_order, level_after }
+import ./event {
+  Edge, Event, Fault, Moves, are_on_time, is_about, is_in_order, level_after, moves_in,
+}
 import ./learning
 import ./settings { BounceTimes, Input }
 import ./wear { Wear }
@@ -90,6 +92,15 @@ spec fn Contact.is_eager_start(self, edge: Edge, now: Duration) -> Bool {
     and edge.confirmed_at == now
 }
 
+// The edges that a reading will give.
+pub spec fn Contact.moves(self, now: Duration, reads_on: Bool) -> Moves {
+  has_ended = is_due(@deadline(), now)
+  Moves {
+    at_deadline: if has_ended and @reads_on != @is_on { @deadline() } else { none },
+    at_flicker: @input.method is :eager and reads_on != @reads_on and (has_ended or @burst is none),
+  }
+}
+
 pub fn Contact.new(input: Input, is_on: Bool) -> Contact {
   require input.has_valid_waits()
   claim result.input == input and result.is_on == is_on and result.burst is none
@@ -111,6 +122,7 @@ pub fn Contact.update(edit self, now: Duration, reads_on: Bool) -> List<Event> {
   claim @is_valid_at(now) and @input == before.input and @reads_on == reads_on
   claim is_in_order(result) and every event in result { is_about(event, :input(@input.bit)) }
   claim level_after(before.is_on, result) == @is_on
+  claim moves_in(result) == before.moves(now, reads_on)
 
   // A burst starts at a flicker, and takes in each later one until a pause serves the rest of the
   // wait.
