@@ -6,10 +6,13 @@ pub module
 
 must only panic explicitly
 
+part proofs/faults
+
 import ./core/contact { Contact }
 import ./core/deadlines { earlier, is_due, is_no_later }
 import ./core/event {
-  Moves, are_on_time, events_of, is_about, is_in_order, merge, moves_in, moves_of,
+  Moves, Source, are_on_time, events_of, flag_after, is_about, is_in_order, merge, moves_in,
+  moves_of, other_sources_keep_flag, source_of,
 }
 import ./core/pair_watch { PairWatch }
 import ./core/settings
@@ -66,6 +69,10 @@ pub fn Debouncer.new(inputs: [Input], now: Duration, word: u64, pairs: [Pair] = 
     }
   }
 
+  claim if succeeds {
+    every fault: Fault { not result.has_fault(fault) }
+  }
+
   settings.check_inputs(inputs)
   settings.check_pairs(pairs)
 
@@ -112,6 +119,13 @@ pub fn Debouncer.update(edit self, now: Duration, word: u64) -> List<Event> fail
     every index, before in old @watches { watched_alone(before, now, @watches[index], result) }
   }
 
+  // The events tell of each fault that comes or goes, and of no other.
+  claim if succeeds {
+    every fault: Fault {
+      flag_after(fault, (old self).has_fault(fault), result) == @has_fault(fault)
+    }
+  }
+
   if now < @now { fail TimeWentBack { latest: @now, given: now } }
   @now = now
   has_deadline_passed = @next_deadline is some(deadline) and deadline <= now
@@ -122,6 +136,12 @@ pub fn Debouncer.update(edit self, now: Duration, word: u64) -> List<Event> fail
   update_watches(edit @watches, now, edit events)
   @word = word
   @next_deadline = earliest_deadline(@contacts, @watches)
+  prove every fault: Fault {
+    flag_after(fault, (old self).has_fault(fault), events) == @has_fault(fault)
+  } by {
+    faults_follow_events(old self, self, events, fault)
+  }
+
   events
 }
 
@@ -135,23 +155,47 @@ pub fn Debouncer.status(self, bit: Bit) -> Status? {
     }
   }
 
+  claim if result is some(status) {
+    status.is_worn == @has_fault(:worn(bit))
+      and status.is_chattering == @has_fault(:chattering(bit))
+  }
+
   (try @contacts.first_where(contact => contact.input.bit == bit)).status()
 }
 
 // Returns the faults that have been flagged, and haven't been cleared since.
 pub fn Debouncer.faults(self) -> List<Fault> {
+  claim every fault: Fault { result.count_of(fault) == Int(@has_fault(fault)) }
+
   var faults = List<Fault>()
-  for contact in @contacts {
+  for index, contact in @contacts {
+    invariant every fault: Fault {
+      faults.count_of(fault) == Int(any done in 0..index { @contacts[done].has_fault(fault) })
+    }
+
     status = contact.status()
     if status.is_worn { faults.push(:worn(contact.input.bit)) }
     if status.is_chattering { faults.push(:chattering(contact.input.bit)) }
   }
 
-  for watch in @watches {
+  for index, watch in @watches {
+    invariant every fault: Fault {
+      faults.count_of(fault) == Int(
+        (any contact in @contacts { contact.has_fault(fault) })
+          or (any done in 0..index { @watches[done].has_fault(fault) })
+      )
+    }
+
     if watch.is_flagged { faults.push(watch.fault()) }
   }
 
   faults
+}
+
+// Whether `faults` lists a fault, for claims to name.
+pub spec fn Debouncer.has_fault(self, fault: Fault) -> Bool {
+  (any contact in @contacts { contact.has_fault(fault) })
+    or (any watch in @watches { watch.has_fault(fault) })
 }
 
 fn update_contacts(edit contacts: [Contact], now: Duration, word: u64) -> List<Event> {
@@ -171,12 +215,15 @@ fn update_contacts(edit contacts: [Contact], now: Duration, word: u64) -> List<E
     acted_alone(before, now, word, contacts[index], result)
   }
 
+  claim every index, before in old contacts { told_faults(before, contacts[index], result) }
+
   var events = List<Event>()
   for index in 0..contacts.size {
     invariant every done in 0..index {
       acted_alone((old contacts)[done], now, word, contacts[done], events)
     }
 
+    invariant every done in 0..index { told_faults((old contacts)[done], contacts[done], events) }
     invariant every later in index..contacts.size {
       identical(contacts[later], (old contacts)[later])
         and events_of(:input((old contacts)[later].input.bit), events) == []
@@ -196,6 +243,12 @@ fn update_watches(edit watches: [PairWatch], now: Duration, edit events: List<Ev
   claim if is_in_order(old events) { is_in_order(events) }
   claim every bit: Bit {
     events_of(:input(bit), events) == events_of(:input(bit), old events)
+  }
+
+  claim every source: Source {
+    if every watch in old watches { watch.source() != source } {
+      events_of(source, events) == events_of(source, old events)
+    }
   }
 
   claim every index, before in old watches { watched_alone(before, now, watches[index], events) }
@@ -291,6 +344,14 @@ spec fn acted_alone(
 ) -> Bool {
   alone = before.updated(now, before.input.reads_on(word))
   identical(after, alone.0) and events_of(:input(before.input.bit), events) == alone.1
+}
+
+// Whether a sample's events tell of each of a contact's faults that came or went.
+spec fn told_faults(before: Contact, after: Contact, events: [Event]) -> Bool {
+  own_events = events_of(:input(before.input.bit), events)
+  after.input == before.input and every fault: Fault {
+    flag_after(fault, before.has_fault(fault), own_events) == after.has_fault(fault)
+  }
 }
 
 spec fn moves_for(bit: Bit, events: [Event]) -> Moves { moves_in(events_of(:input(bit), events)) }

@@ -2,7 +2,7 @@
 
 import ./deadlines { deadline_after, is_due }
 import ./event {
-  Edge, Event, Fault, Moves, are_on_time, is_about, is_in_order, level_after, moves_in,
+  Edge, Event, Fault, Moves, are_on_time, flag_after, is_about, is_in_order, level_after, moves_in,
 }
 import ./learning
 import ./settings { BounceTimes, Input }
@@ -56,6 +56,7 @@ pub type Contact {
   wear: Wear,
 }
   claim 0s < @input.min_wait <= @wait <= @input.max_wait
+  claim @input.max_burst >= 0s
 
 // What holds between calls, where `now` is the time of the latest reading.
 pub spec fn Contact.is_valid_at(self, now: Duration) -> Bool {
@@ -92,6 +93,11 @@ spec fn Contact.is_eager_start(self, edge: Edge, now: Duration) -> Bool {
     and edge.confirmed_at == now
 }
 
+pub spec fn Contact.has_fault(self, fault: Fault) -> Bool {
+  (fault == :worn(@input.bit) and @wear.is_worn())
+    or (fault == :chattering(@input.bit) and @is_chattering())
+}
+
 // The edges that a reading will give.
 pub spec fn Contact.moves(self, now: Duration, reads_on: Bool) -> Moves {
   has_ended = is_due(@deadline(), now)
@@ -102,8 +108,9 @@ pub spec fn Contact.moves(self, now: Duration, reads_on: Bool) -> Moves {
 }
 
 pub fn Contact.new(input: Input, is_on: Bool) -> Contact {
-  require input.has_valid_waits()
+  require input.has_valid_waits(), input.max_burst >= 0s
   claim result.input == input and result.is_on == is_on and result.burst is none
+  claim every fault: Fault { not result.has_fault(fault) }
 
   Contact {
     input,
@@ -123,6 +130,9 @@ pub fn Contact.update(edit self, now: Duration, reads_on: Bool) -> List<Event> {
   claim is_in_order(result) and every event in result { is_about(event, :input(@input.bit)) }
   claim level_after(before.is_on, result) == @is_on
   claim moves_in(result) == before.moves(now, reads_on)
+  claim every fault: Fault {
+    flag_after(fault, before.has_fault(fault), result) == @has_fault(fault)
+  }
 
   // A burst starts at a flicker, and takes in each later one until a pause serves the rest of the
   // wait.
@@ -197,6 +207,12 @@ fn Contact.wait_left(self) -> Duration { @wait - @credit }
 
 // Lets time pass with the reading unchanged.
 fn Contact.hold_until(edit self, now: Duration) -> List<Event> {
+  proved require @is_valid_at(now)
+  claim moves_in(result) == (old self).moves(now, @reads_on)
+  claim every fault: Fault {
+    flag_after(fault, (old self).has_fault(fault), result) == @has_fault(fault)
+  }
+
   burst = @burst else return []
   if now - burst.last_flicker < @wait_left() { return [] }
 

@@ -78,6 +78,23 @@ pub spec fn level_after(was_on: Bool, events: [Event]) -> Bool? {
   if edge.is_on != level { edge.is_on } else { none }
 }
 
+// Follows events from whether a fault was flagged, and returns whether it is after them. It's none
+// unless the fault's flags and clears strictly alternate.
+pub spec fn flag_after(fault: Fault, was_flagged: Bool, events: [Event]) -> Bool? {
+  last = events.last() else return was_flagged
+  is_flagged = try flag_after(fault, was_flagged, events[..events.size - 1])
+  match last {
+    :flagged(other, _) if other == fault => if is_flagged { none } else { true }
+    :cleared(other, _) if other == fault => if is_flagged { false } else { none }
+    else => is_flagged
+  }
+}
+
+pub proof fn other_sources_keep_flag(fault: Fault, was_flagged: Bool, events: [Event]) {
+  claim flag_after(fault, was_flagged, events)
+    == flag_after(fault, was_flagged, events_of(source_of(fault), events))
+}
+
 // The edges that one sample gives an input. There's at most one from a burst that ended at its
 // deadline, and then one from `eager` at the first flicker of the next.
 pub data Moves { at_deadline: Duration? = none, at_flicker: Bool = false }

@@ -2,7 +2,7 @@
 // changes how an input is debounced.
 
 import ./deadlines { deadline_after, is_due, is_no_later }
-import ./event { Event, Fault, Moves, Source, are_on_time, is_about, is_in_order }
+import ./event { Event, Fault, Moves, Source, are_on_time, flag_after, is_about, is_in_order }
 import ./settings { Pair }
 
 pub type PairWatch {
@@ -45,7 +45,7 @@ pub fn PairWatch.new(
 pub fn PairWatch.update(edit self, now: Duration, first: Moves, second: Moves) -> List<Event> {
   proved require @can_take(first, now), @can_take(second, now)
   claim @is_valid_at(now) and @pair == old @pair
-  claim is_in_order(result)
+  claim is_in_order(result) and flag_after(@fault(), old @is_flagged, result) == @is_flagged
   claim every event in result { is_about(event, @source()) and event.confirmed_at() <= now }
   claim not is_due(@deadline(), now)
   claim every deadline: Duration? {
@@ -97,6 +97,8 @@ pub fn PairWatch.deadline(self) -> Duration? {
 }
 
 pub fn PairWatch.fault(self) -> Fault { :disagreeing(@pair.first, @pair.second) }
+
+pub spec fn PairWatch.has_fault(self, fault: Fault) -> Bool { @is_flagged and fault == @fault() }
 
 pub spec fn PairWatch.source(self) -> Source { :pair(@pair.first, @pair.second) }
 

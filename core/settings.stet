@@ -98,7 +98,9 @@ SetupError is Shown {
 pub fn check_inputs(inputs: [Input]) fails SetupError {
   claim if succeeds {
     every index, input in inputs {
-      input.has_valid_waits() and every earlier in 0..index { inputs[earlier].bit != input.bit }
+      input.has_valid_waits()
+        and input.max_burst >= 0s
+        and every earlier in 0..index { inputs[earlier].bit != input.bit }
     }
   }
 

@@ -1,0 +1,42 @@
+// The law about a whole Debouncer's faults.
+
+part of proved
+
+import ../core/event { Fault, flag_after }
+import ../debounce { Debouncer, Pair, SetupError, TimeWentBack }
+
+pub data Sample { at: Duration, word: u64 }
+
+// Over any run, each fault's flags and clears strictly alternate, beginning with a flag, and
+// `faults` lists just those that were flagged last.
+pub fn faults_match_events(
+  inputs: [Input],
+  pairs: [Pair],
+  first: Sample,
+  samples: [Sample],
+) -> (List<Event>, List<Fault>) fails SetupError | TimeWentBack {
+  claim if succeeds {
+    every fault: Fault { flag_after(fault, false, result.0) == result.1.has(fault) }
+  }
+
+  var debouncer = Debouncer.new(inputs, first.at, first.word, pairs), events = List<Event>()
+  for sample in samples {
+    invariant every fault: Fault {
+      flag_after(fault, false, events) == debouncer.has_fault(fault)
+    }
+
+    more = debouncer.update(sample.at, sample.word)
+    proof flags_chain(events, more)
+    events.extend(more)
+  }
+
+  (events, debouncer.faults())
+}
+
+proof fn flags_chain(first: [Event], second: [Event]) {
+  claim every fault: Fault {
+    if flag_after(fault, false, first) is some(is_flagged) {
+      flag_after(fault, false, first + second) == flag_after(fault, is_flagged, second)
+    }
+  }
+}
