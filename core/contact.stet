@@ -2,7 +2,8 @@
 
 import ./deadlines { deadline_after, is_due }
 import ./event {
-  Edge, Event, Fault, Moves, are_on_time, flag_after, is_about, is_in_order, level_after, moves_in,
+  Edge, Event, Fault, Moves, are_on_time, flag_after, is_about, is_in_order, level_after, level_at,
+  moves_in,
 }
 import ./learning
 import ./settings { BounceTimes, Input }
@@ -130,6 +131,11 @@ pub fn Contact.update(edit self, now: Duration, reads_on: Bool) -> List<Event> {
   claim is_in_order(result) and every event in result { is_about(event, :input(@input.bit)) }
   claim level_after(before.is_on, result) == @is_on
   claim moves_in(result) == before.moves(now, reads_on)
+  claim every at: Duration {
+    (level_at(before.is_on, result, at) != before.is_on)
+      == before.moves(now, reads_on).have_flipped(now, at)
+  }
+
   claim every fault: Fault {
     flag_after(fault, before.has_fault(fault), result) == @has_fault(fault)
   }
@@ -209,6 +215,10 @@ fn Contact.wait_left(self) -> Duration { @wait - @credit }
 fn Contact.hold_until(edit self, now: Duration) -> List<Event> {
   proved require @is_valid_at(now)
   claim moves_in(result) == (old self).moves(now, @reads_on)
+  claim every at: Duration {
+    (level_at(old @is_on, result, at) != old @is_on) == is_due(moves_in(result).at_deadline, at)
+  }
+
   claim every fault: Fault {
     flag_after(fault, (old self).has_fault(fault), result) == @has_fault(fault)
   }

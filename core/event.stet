@@ -1,6 +1,6 @@
 // What the package reports.
 
-import ./deadlines { is_on_time }
+import ./deadlines { is_due, is_on_time }
 import ./settings { Bit }
 
 // A confirmed change of one input.
@@ -78,6 +78,14 @@ pub spec fn level_after(was_on: Bool, events: [Event]) -> Bool? {
   if edge.is_on != level { edge.is_on } else { none }
 }
 
+// Returns the level that one input's events report for a time, which is that of the last edge that
+// had been confirmed by then.
+pub spec fn level_at(was_on: Bool, events: [Event], at: Duration) -> Bool {
+  last = events.last() else return was_on
+  if last is :edge(edge) and edge.confirmed_at <= at { return edge.is_on }
+  level_at(was_on, events[..events.size - 1], at)
+}
+
 // Follows events from whether a fault was flagged, and returns whether it is after them. It's none
 // unless the fault's flags and clears strictly alternate.
 pub spec fn flag_after(fault: Fault, was_flagged: Bool, events: [Event]) -> Bool? {
@@ -101,6 +109,11 @@ pub data Moves { at_deadline: Duration? = none, at_flicker: Bool = false }
 
 pub spec fn Moves.are_on_time(self, deadline: Duration?, now: Duration) -> Bool {
   if @at_deadline is some(at) { is_on_time(at, deadline, now) } else { true }
+}
+
+// Whether the moves of a sample at `now` have left the input at its other level, as of a time.
+pub spec fn Moves.have_flipped(self, now: Duration, at: Duration) -> Bool {
+  is_due(@at_deadline, at) != (@at_flicker and now <= at)
 }
 
 // Picks an input's edges out of a sample's events.

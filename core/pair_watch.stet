@@ -10,8 +10,8 @@ pub type PairWatch {
   pub readonly is_agreeing: Bool,
   pub readonly is_flagged: Bool = false,
   // When the latest disagreement began, and when the contacts last came to agree.
-  parted_at: Duration,
-  met_at: Duration,
+  pub readonly parted_at: Duration,
+  pub readonly met_at: Duration,
 }
   claim @pair.timeout > 0s
 

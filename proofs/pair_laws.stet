@@ -33,6 +33,9 @@ fn LonePair.update(edit self, latest: ProofOnly<Duration>, reading: PairReading)
     before.second.moves(reading.at, reading.second_is_on),
   )
 
+  claim (@first, result.first) == before.first.updated(reading.at, reading.first_is_on)
+  claim (@second, result.second) == before.second.updated(reading.at, reading.second_is_on)
+
   first = @first.update(reading.at, reading.first_is_on)
   second = @second.update(reading.at, reading.second_is_on)
   pair = @watch.update(
