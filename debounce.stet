@@ -79,7 +79,6 @@ pub fn Debouncer.new(inputs: [Input], now: Duration, word: u64, pairs: [Pair] = 
   var watches = List<PairWatch>()
   for index, pair in pairs {
     invariant watches.size == index
-    invariant every done, watch in watches { starts_alone(watch, pairs[done], inputs, now, word) }
 
     first = settings.find_input(inputs, pair.first)
     second = settings.find_input(inputs, pair.second)
@@ -136,6 +135,9 @@ pub fn Debouncer.update(edit self, now: Duration, word: u64) -> List<Event> fail
   update_watches(edit @watches, now, edit events)
   @word = word
   @next_deadline = earliest_deadline(@contacts, @watches)
+
+  // The pairs' events don't hide those of the contacts.
+  prove every index, before in old @contacts { told_faults(before, @contacts[index], events) }
   prove every fault: Fault {
     flag_after(fault, (old self).has_fault(fault), events) == @has_fault(fault)
   } by {
@@ -201,8 +203,10 @@ pub spec fn Debouncer.has_fault(self, fault: Fault) -> Bool {
 fn update_contacts(edit contacts: [Contact], now: Duration, word: u64) -> List<Event> {
   proved require has_distinct_bits(contacts), every contact in contacts { contact.is_valid_at(now) }
   claim is_in_order(result) and every contact in contacts { not is_due(contact.deadline(), now) }
-  claim every event in result {
-    any contact in old contacts { is_about(event, :input(contact.input.bit)) }
+  claim every source: Source {
+    if every contact in old contacts { source != :input(contact.input.bit) } {
+      events_of(source, result) == []
+    }
   }
 
   claim every deadline: Duration? {

@@ -14,15 +14,16 @@ proof fn faults_follow_events(before: Debouncer, after: Debouncer, events: [Even
     watched_alone(watch, after.now, after.watches[index], events)
   }
 
-  require events_of(source, events) == []
-    or (any contact in before.contacts { source == :input(contact.input.bit) })
-    or (any watch in before.watches { source == watch.source() })
+  require if (every contact in before.contacts { source != :input(contact.input.bit) })
+      and (every watch in before.watches { source != watch.source() }) {
+    events_of(source, events) == []
+  }
 
   claim flag_after(fault, before.has_fault(fault), events) == after.has_fault(fault)
 
   other_sources_keep_flag(fault, before.has_fault(fault), events)
-  prove every index, contact in before.contacts { after.contacts[index].input == contact.input }
-  prove every index, watch in before.watches { after.watches[index].pair == watch.pair }
+
+  // The fault belongs to just one contact, or to just one watch, or else it has no events.
   if before.contacts.find_where(contact => source == :input(contact.input.bit)) is some(index) {
     prove before.has_fault(fault) == before.contacts[index].has_fault(fault)
     prove after.has_fault(fault) == after.contacts[index].has_fault(fault)

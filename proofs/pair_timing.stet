@@ -68,7 +68,6 @@ pub fn pair_is_flagged_just_when_overdue(
 
   var all = Reported {}
   for index, reading in readings {
-    invariant lone.is_valid_at(latest_before(start, readings, index))
     invariant stays_at(
       start.first_is_on,
       all.first,
@@ -81,6 +80,8 @@ pub fn pair_is_flagged_just_when_overdue(
       latest_before(start, readings, index),
       lone.second.is_on,
     )
+
+    // The heart of the proof: the watch's timer always describes the edges reported so far.
     invariant history_of(pair, start, all)
       .is_timed_by(lone.watch, latest_before(start, readings, index))
     invariant history_of(pair, start, all).justifies(all.pair)
