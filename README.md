@@ -89,6 +89,8 @@ Each is flagged once when it appears, and cleared once when it goes. Edges are r
 | `:chattering(bit)` | A burst has flickered for longer than `max_burst`. |
 | `:disagreeing(first, second)` | The reported levels of a `Pair { first, second, should_be, timeout }` haven't been `:same` or `:opposite`, as they should be, for its `timeout`. Allow in that for a contact's bounce and `max_wait`. |
 
+A pair's timer starts again when its contacts agree, unless they part at that same instant.
+
 Wear usually takes longer than a program runs. To carry on after a restart, save each status's `wait`
 and `baseline`, and pass them back as the input's `first_wait` and `baseline`.
 
@@ -103,14 +105,37 @@ and `baseline`, and pass them back as the input's `first_wait` and `baseline`.
   extra samples that repeat its level don't change them.
 - A level that holds for `max_wait` has been reported by the next sample. Apart from `:eager`'s edge
   at a first flicker, no edge is confirmed sooner than a wait after its burst began.
+- After each sample, a pair is flagged just if its reported levels disagree, and have done for its
+  whole `timeout`. No flag is dated sooner than that.
+- A pair's events depend only on its own settings and its two inputs. Other bits, other pairs and
+  extra samples don't change them, even a sample at the instant of one of its edges.
+- Each fault's flags and clears strictly alternate, beginning with a flag. `faults()` lists once
+  each fault that has been flagged and not cleared since, and no other. A status's `is_worn` and
+  `is_chattering` agree with it.
+- `next_deadline` is the earliest deadline of any input or pair, and is later than the latest sample.
+  If no sample comes later than it, each event is returned at the time that it's confirmed.
 - Each call's events are in order of confirmation. A sample is refused only if it's from the past,
   and then nothing changes.
-- No index or sum can panic, short of a count reaching 2^63.
+- No index or sum can panic, except by one explicit `panic` if a count of flickers, changes or
+  glitches reaches 2^63. That's the call that `stet add` mentions, and it's checked at run time.
 
-The laws about whole runs, in proved.stet, are for one input. `Debouncer.update` is proved to treat
-each of its inputs exactly as it would treat that one.
+The claims are about calls that return, so they don't cover that panic or running out of memory.
 
-The rest is only tested: exactly when each method confirms, the values that waits take within their
-limits, all three faults, a status's measurements, which settings are refused, and that sampling at
-`next_deadline` gets each event on time. Besides examples, the tests compare the package with a
-tick-by-tick model, and check 256,000 edges from 64 simulated switches.
+The laws about whole runs are in proved.stet and its parts in proofs/. The one on flags and clears is
+for a whole Debouncer, and the others are for one input or one pair. `Debouncer.new` and `update` are
+proved to treat each input and pair exactly as they would treat that one. The last step, of putting
+those two proofs together, isn't itself a claim. Independence is of what's reported and how it's
+dated. An extra sample may deliver an event sooner, and so change the order of different inputs' and
+pairs' events that have the same time.
+
+## What's only tested
+- Exactly when each method confirms, and the values that waits take within their limits.
+- When a contact counts as worn or chattering, and the exact dates of flags and clears.
+- A status's measurements.
+- That an input reads its own bit the right way up. It's proved to ignore the others.
+- The order of events that are confirmed at the same time.
+- Which settings are accepted or refused.
+
+Besides examples, the tests compare each call's events, statuses and faults with a tick-by-tick
+model's, under three ways of sampling and with several samples at the same time. They also check
+256,000 edges from 64 simulated switches.
