@@ -75,7 +75,8 @@ the burst, as a change if it's the new level and as a glitch if it's the old one
 starts a new burst. So a line with sparse spikes counts glitches, and isn't chattering.
 
 The readings can't tell a spike from a flicker. So spikes near a change count as its bounce: they can
-date it early, and can make the contact look worn.
+date it early, and can make the contact look worn. A spike that comes with the change, or just after
+it, can also date it as late as that spike's end.
 
 The wait aims for twice the length of the latest burst. It rises at once, and falls an eighth of the
 way with each change. If two bursts are less than `max_wait` apart, it rises to twice that pause.

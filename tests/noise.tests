@@ -38,11 +38,24 @@ test "integrate dates each change to within two waits, wherever it falls among s
   events = flip(edit line, noise + changes, until: 2s)
   expect events.size == changes.size
   for index, event in events {
-    expect event is :edge(edge)
-      and changes[index] - 2 * input.max_wait <= edge.started_at <= changes[index] + width * 1us
+    change = changes[index]
+
+    // A spike that starts within its own width of a change can hide it until that spike ends.
+    spike = noise.chunks(2).first_where(ends => (ends[0] - change).abs() < width * 1us)
+    latest = spike.map(ends => ends[1]) else change
+    expect event is :edge(edge) and change - 2 * input.max_wait <= edge.started_at <= latest
   }
 
   expect status_of(line).changes == changes.size and status_of(line).glitches > 0
+}
+
+test "a spike just after a change can let the old level win, and so date the change from its end" {
+  var line = watching(Input { bit: 0, method: :integrate })
+  changes: List<Duration> = [300ms, 600ms, 900ms, 1200ms]
+  events = flip(edit line, spikes(0s, 74us, 1810us, 828) + changes, until: 2s)
+
+  // The last change is followed by a spike from 1.20003s to 1.200104s.
+  expect events.size == 4 and events[3] is :edge(edge) and edge.started_at == 1.200104s
 }
 
 test "integrate dates a plain bounce from its first flicker" {
