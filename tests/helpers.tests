@@ -44,6 +44,10 @@ pub fn off(bit: Bit, started_at: Duration, confirmed_at: Duration) -> Event {
   :edge(Edge { bit, is_on: false, started_at, confirmed_at })
 }
 
+pub fn edge_dates(events: [Event]) -> List<Duration> {
+  events.filter_map(event => if event is :edge(edge) { edge.started_at } else { none })
+}
+
 pub fn without_edges(events: [Event]) -> List<Event> {
   events.filter(event => event is not :edge(_))
 }

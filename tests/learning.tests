@@ -1,5 +1,5 @@
 import debounce { Burst, Input, Method }
-import ./helpers { feed, on, operate, status_of, watching }
+import ./helpers { edge_dates, feed, flip, on, operate, status_of, watching }
 
 test "each burst is measured once it has ended" {
   var button = watching(Input { bit: 0, method: each(Method.all) })
@@ -49,6 +49,15 @@ test "a bounce whose pauses outlast the wait is still learned" {
   var button = watching(Input { bit: 0, first_wait: 2ms })
   expect feed(edit button, [(100, 1), (105, 0), (109, 1), (200, 1)]) == [on(0, 100ms, 102ms)]
   expect status_of(button).wait == 10ms
+}
+
+test "a pause of nearly max_wait is still covered after a clean change the other way" {
+  var button = watching(Input { bit: 0, method: each(Method.all) })
+  presses = List.filled_by(20, index => (index + 1) * 1s)
+  flickers = presses.flat_map(at => [at, at + 1ms, at + 24ms, at + 500ms])
+  events = flip(edit button, flickers, until: 30s)
+  expect edge_dates(events) == presses.flat_map(at => [at, at + 500ms])
+  expect status_of(button).recent_bounce.turning_on == 24ms
 }
 
 test "clean presses as short as max_wait aren't taken for bounce" {
