@@ -60,6 +60,39 @@ test "a pause of nearly max_wait is still covered after a clean change the other
   expect status_of(button).recent_bounce.turning_on == 24ms
 }
 
+// A pause in a bounce, in thousandths of max_wait.
+type Pause = Int where 1 <= it <= 999
+
+// Returns the flickers of a change that goes back and forth once for each pair of pauses.
+fn bounce_from(start: Duration, pauses: [(Pause, Pause)], input: Input) -> List<Duration> {
+  var flickers: List<Duration> = [start], at = start
+  for pause in pauses.flat_map(((first, second)) => [first, second]) {
+    at += input.max_wait * pause / 1000
+    flickers.push(at)
+  }
+
+  flickers
+}
+
+// Integrate is left out, since its bursts may end while the contact is still bouncing.
+test "a bounce that repeats is learned from one press, if its pauses are below max_wait" (
+  closing: [(Pause, Pause)],
+  opening: [(Pause, Pause)],
+) {
+  limits = Input { bit: 0, min_wait: each(100us, 2ms), max_wait: each(5ms, 25ms) }
+  first_wait = each(limits.min_wait, limits.max_wait)
+  input = Input { ..limits, method: each(:settle, :eager), first_wait }
+  changes = List.filled_by(12, index => index * 1h)
+  var flickers = List<Duration>()
+  for index, at in changes {
+    flickers.append(bounce_from(at, if index % 2 == 0 { closing } else { opening }, input))
+  }
+
+  var button = watching(input)
+  dates = edge_dates(flip(edit button, flickers, until: 12h))
+  expect dates.filter(at => at >= changes[2]) == changes[2..]
+}
+
 test "clean presses as short as max_wait aren't taken for bounce" {
   var button = watching(Input { bit: 0, first_wait: 2ms })
   expect feed(edit button, [(100, 1), (125, 0), (150, 1), (175, 0), (200, 0)]).size == 4
