@@ -78,8 +78,10 @@ The readings can't tell a spike from a flicker. So spikes near a change count as
 date it early, and can make the contact look worn. A spike that comes with the change, or just after
 it, can also date it as late as that spike's end.
 
-The wait aims for twice the length of the latest burst. It rises at once, and falls an eighth of the
-way with each change. If two bursts are less than `max_wait` apart, it rises to twice that pause.
+The wait aims for twice the length of the latest burst. The aim rises at once, and falls an eighth of
+the way with each change. If two bursts are less than `max_wait` apart, it rises to twice that pause.
+The wait stops at `max_wait`, but the aim can reach twice that. So after a long bounce, the wait stays
+at its limit for a few changes.
 
 ## Faults
 Each is flagged once when it appears, and cleared once when it goes. Edges are reported either way.

@@ -84,12 +84,12 @@ pub fn integrate_burst_ends_at_first_win(
   proved require flickers.size > 0, contact.is_valid_at(flickers[0]), flickers[last] <= later
   proved require contact.burst?.started_at == flickers[0]
   proved require every index in 1..flickers.size {
-    flickers[index - 1] <= flickers[index] and lead(flickers, index) < contact.wait
+    flickers[index - 1] <= flickers[index] and lead(flickers, index) < contact.wait()
   }
 
   // Only the level that's being read can gain after the last flicker.
   spec count = count_at(flickers, last, last % 2 == 0) + (later - flickers[last])
-  claim (contact.burst is none) == (count >= old contact.wait)
+  claim (contact.burst is none) == (count >= (old contact).wait())
   claim contact.is_on == if contact.burst is none { contact.reads_on } else { old contact.is_on }
   claim are_dated(result, flickers[0])
 
@@ -98,7 +98,7 @@ pub fn integrate_burst_ends_at_first_win(
     invariant contact.burst?.started_at == flickers[0]
     invariant contact.burst?.last_flicker == flickers[index - 1]
     invariant has_counted(contact, flickers, index - 1)
-    invariant contact.wait == old contact.wait and contact.is_on == old contact.is_on
+    invariant contact.wait() == (old contact).wait() and contact.is_on == old contact.is_on
     invariant are_dated(events, flickers[0])
 
     events.extend(contact.update(flickers[index], not contact.reads_on))

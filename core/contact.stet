@@ -44,7 +44,8 @@ pub type Contact {
   pub readonly reads_on: Bool,
   // The level that was last reported.
   pub readonly is_on: Bool,
-  pub readonly wait: Duration,
+  // What has been learned, from which the wait follows.
+  pub readonly aim: Duration,
   // The burst that's under way. It ends once either level has served the wait.
   pub readonly burst: Burst? = none,
   // How much of the wait had been served by the last flicker, for the level that's being read and
@@ -56,7 +57,7 @@ pub type Contact {
   glitches: Int = 0,
   wear: Wear,
 }
-  claim 0s < @input.min_wait <= @wait <= @input.max_wait
+  claim 0s < @input.min_wait <= learning.wait_for(@input, @aim) <= @input.max_wait
   claim @input.max_burst >= 0s
 
 // What holds between calls, where `now` is the time of the latest reading.
@@ -72,7 +73,7 @@ pub spec fn Contact.is_valid_at(self, now: Duration) -> Bool {
 
 spec fn Contact.could_have_earned(self, credit: Duration, burst: Burst) -> Bool {
   if @input.method is :integrate {
-    0s <= credit < @wait and credit <= burst.length()
+    0s <= credit < @wait() and credit <= burst.length()
   } else {
     credit == 0s
   }
@@ -82,7 +83,7 @@ spec fn Contact.could_have_earned(self, credit: Duration, burst: Burst) -> Bool 
 spec fn Contact.is_from_burst(self, edge: Edge, now: Duration) -> Bool {
   @burst?.started_at == edge.started_at
     and edge.is_on == @reads_on
-    and edge.started_at + @wait <= edge.confirmed_at <= now
+    and edge.started_at + @wait() <= edge.confirmed_at <= now
 }
 
 // Whether an edge is the one that `eager` reports for a burst that has just started.
@@ -117,7 +118,7 @@ pub fn Contact.new(input: Input, is_on: Bool) -> Contact {
     input,
     reads_on: is_on,
     is_on,
-    wait: input.starting_wait(),
+    aim: input.starting_wait(),
     wear: Wear.new(input.baseline),
   }
 }
@@ -144,8 +145,8 @@ pub fn Contact.update(edit self, now: Duration, reads_on: Bool) -> List<Event> {
   // wait.
   spec has_flickered = reads_on != before.reads_on
   claim if before.burst is some(earlier)
-      and now - earlier.last_flicker < before.wait - before.credit {
-    @wait == before.wait
+      and now - earlier.last_flicker < before.wait() - before.credit {
+    @wait() == before.wait()
       and @burst is some(burst)
       and burst.started_at == earlier.started_at
       and burst.last_flicker == (if has_flickered { now } else { earlier.last_flicker })
@@ -183,6 +184,8 @@ pub fn Contact.updated(self, now: Duration, reads_on: Bool) -> (Contact, List<Ev
   (contact, events)
 }
 
+pub fn Contact.wait(self) -> Duration { learning.wait_for(@input, @aim) }
+
 // Returns the next time at which the contact changes if its reading doesn't.
 pub fn Contact.deadline(self) -> Duration? {
   burst = try @burst
@@ -193,7 +196,7 @@ pub fn Contact.status(self) -> Status {
   Status {
     is_on: @is_on,
     is_bouncing: @burst is not none,
-    wait: @wait,
+    wait: @wait(),
     last_burst: @last_burst,
     changes: @changes,
     glitches: @glitches,
@@ -209,7 +212,7 @@ fn Contact.is_chattering(self) -> Bool {
 }
 
 // Returns how long the input has to be still after its last flicker, for the burst to end.
-fn Contact.wait_left(self) -> Duration { @wait - @credit }
+fn Contact.wait_left(self) -> Duration { @wait() - @credit }
 
 // Lets time pass with the reading unchanged.
 fn Contact.hold_until(edit self, now: Duration) -> List<Event> {
@@ -241,7 +244,7 @@ fn Contact.flicker(edit self, now: Duration) -> Event? {
 
 fn Contact.start_burst(edit self, now: Duration) -> Event? {
   if @last_burst is some(last) {
-    @wait = learning.after_pause(@input, @wait, now - last.last_flicker)
+    @aim = learning.after_pause(@input, @aim, now - last.last_flicker)
   }
 
   @burst = Burst { started_at: now, last_flicker: now, flickers: 1 }
@@ -271,10 +274,10 @@ fn Contact.end_burst(edit self, burst: Burst, ended_at: Duration) -> List<Event>
   @last_burst = burst
   if burst.is_glitch() {
     @glitches = one_more(@glitches)
-    @wait = learning.after_glitch(@input, @wait, burst.length())
+    @aim = learning.after_glitch(@input, @aim, burst.length())
   } else {
     @changes = one_more(@changes)
-    @wait = learning.after_change(@input, @wait, burst.length())
+    @aim = learning.after_change(@input, @aim, burst.length())
     if @judge_wear(burst.length(), ended_at) is some(event) { events.push(event) }
   }
 

@@ -1,35 +1,42 @@
-// How a waiting time adapts. It aims for twice the bounce. It rises at once, since a wait that's
-// too short makes false edges, and falls slowly, since one that's too long only adds delay.
+// How a waiting time adapts. It follows an aim of twice the bounce. The aim rises at once, since a
+// wait that's too short makes false edges, and falls slowly, since one that's too long only adds
+// delay.
+//
+// The aim may go past max_wait, though the wait can't. Otherwise a bounce near that limit would
+// have no margin, and one clean change would take the wait below it.
 
 import ./settings { Input }
 
 const safety_factor = 2
 
-// Each change takes the wait down by one part in this many of the way to its target.
+// Each change takes the aim down by one part in this many of the way to its target.
 const decay_parts = 8
 
-// Returns the wait after a burst that changed the input's level.
-pub fn after_change(input: Input, wait: Duration, bounce: Duration) -> Duration {
-  target = wait_for(input, bounce)
-  if target >= wait { return target }
+pub fn wait_for(input: Input, aim: Duration) -> Duration { min(aim, input.max_wait) }
 
-  // The step is rounded up, so that the wait gets all the way there.
-  wait - (wait - target).micros().ceil_div(decay_parts) * 1us
+// Returns the aim after a burst that changed the input's level.
+pub fn after_change(input: Input, aim: Duration, bounce: Duration) -> Duration {
+  target = aim_for(input, bounce)
+  if target >= aim { return target }
+
+  // The step is rounded up, so that the aim gets all the way there.
+  aim - (aim - target).micros().ceil_div(decay_parts) * 1us
 }
 
-// Returns the wait after a burst that ended where it began. A brief spike says nothing about how
+// Returns the aim after a burst that ended where it began. A brief spike says nothing about how
 // long the contact bounces, so it never shortens the wait.
-pub fn after_glitch(input: Input, wait: Duration, length: Duration) -> Duration {
-  max(wait, wait_for(input, length))
+pub fn after_glitch(input: Input, aim: Duration, length: Duration) -> Duration {
+  max(aim, aim_for(input, length))
 }
 
-// Returns the wait for a burst that starts after a pause. A pause below max_wait is too short for a
+// Returns the aim for a burst that starts after a pause. A pause below max_wait is too short for a
 // real press, so the wait has cut one bounce in two. Without this rule, each piece would look like
 // a clean change, and the wait would never grow to cover them.
-pub fn after_pause(input: Input, wait: Duration, pause: Duration) -> Duration {
-  if pause < input.max_wait { max(wait, wait_for(input, pause)) } else { wait }
+pub fn after_pause(input: Input, aim: Duration, pause: Duration) -> Duration {
+  if pause < input.max_wait { max(aim, aim_for(input, pause)) } else { aim }
 }
 
-fn wait_for(input: Input, bounce: Duration) -> Duration {
-  max(input.min_wait, min(bounce * safety_factor, input.max_wait))
+// A bounce counts for max_wait at most, so that a spell of chatter is soon forgotten.
+fn aim_for(input: Input, bounce: Duration) -> Duration {
+  max(input.min_wait, min(bounce, input.max_wait) * safety_factor)
 }

@@ -37,6 +37,15 @@ test "the wait stops at its limits" {
   expect status_of(clean).wait == 2ms and status_of(rough).wait == 25ms
 }
 
+test "after a long bounce, the wait stays at its limit for a few clean changes" {
+  var button = watching(Input { bit: 0 })
+  _ = flip(edit button, List.filled_by(41, index => 100ms + index * 20ms), until: 1s)
+  _ = operate(edit button, 5, 0s, 0s)
+  expect status_of(button).wait == 25ms
+  _ = operate(edit button, 1, 0s, 0s)
+  expect status_of(button).wait < 25ms
+}
+
 test "a glitch can lengthen the wait, but not shorten it" {
   var button = watching(Input { bit: 0, first_wait: 10ms })
   _ = feed(edit button, [(100, 1), (101, 0), (200, 0)])

@@ -11,7 +11,7 @@ data ModelInput {
   input: Input,
   raw: Bool,
   level: Bool,
-  wait: Int,
+  aim: Int,
   // The ticks of the flickers in the burst that's under way.
   flickers: List<Int> = [],
   last_flicker: Int? = none,
@@ -32,7 +32,8 @@ fn ModelInput.tick(edit self, tick: Int, edit events: List<Event>) {
   if @flickers.last() is some(last) {
     @counters[Int(@raw)] += 1
     @counters[Int(not @raw)] = max(@counters[Int(not @raw)] - 1, 0)
-    is_over = if @input.method is :integrate { @counters.has(@wait) } else { tick - last == @wait }
+    wait = @wait()
+    is_over = if @input.method is :integrate { @counters.has(wait) } else { tick - last == wait }
     if is_over { @finish(tick, edit events) }
   }
 }
@@ -45,7 +46,7 @@ fn ModelInput.read_word(edit self, tick: Int, word: u64, edit events: List<Event
   if @flickers.size == 1 {
     @counters = [0, 0]
     if @last_flicker is some(last) and (tick - last) * 1us < @input.max_wait {
-      @wait = max(@wait, @target(tick - last))
+      @aim = max(@aim, @target(tick - last))
     }
 
     if @input.method is :eager { @report(tick, edit events) }
@@ -71,9 +72,9 @@ fn ModelInput.finish(edit self, tick: Int, edit events: List<Event>) {
 
   bounce = @flickers[@flickers.size - 1] - @flickers[0]
   target = @target(bounce)
-  @wait = max(@wait, target)
+  @aim = max(@aim, target)
   if @flickers.size % 2 == 1 {
-    @wait = (7 * @wait + target) / 8
+    @aim = (7 * @aim + target) / 8
     was_worn = @is_worn.has(true)
     @add_bounce(bounce)
     announce(:worn(@input.bit), was_worn, @is_worn.has(true), tick, edit events)
@@ -92,7 +93,11 @@ fn ModelInput.finish(edit self, tick: Int, edit events: List<Event>) {
 }
 
 fn ModelInput.target(self, bounce: Int) -> Int {
-  (2 * bounce).clamp(@input.min_wait.micros(), @input.max_wait.micros())
+  (2 * bounce).clamp(@input.min_wait.micros(), 2 * @input.max_wait.micros())
+}
+
+fn ModelInput.wait(self) -> Int {
+  @aim.clamp(@input.min_wait.micros(), @input.max_wait.micros())
 }
 
 fn ModelInput.add_bounce(edit self, bounce: Int) {
@@ -115,7 +120,7 @@ fn ModelInput.status(self) -> Status {
   Status {
     is_on: @level,
     is_bouncing: @flickers.size > 0,
-    wait: @wait * 1us,
+    wait: @wait() * 1us,
     last_burst: @last_burst,
     changes: @bounces[0].size + @bounces[1].size,
     glitches: @glitches,
@@ -160,9 +165,9 @@ data Model { inputs: List<ModelInput>, pairs: List<ModelPair>, tick: Int = 0 }
 fn Model.new(recording: Recording) -> Model {
   inputs = recording.inputs.map(input => {
     level = level_in(recording.first_word, input)
-    wait = (input.first_wait else input.max_wait).micros()
+    aim = (input.first_wait else input.max_wait).micros()
     baselines = [input.baseline.turning_off, input.baseline.turning_on]
-    ModelInput { input, raw: level, level, wait, baselines }
+    ModelInput { input, raw: level, level, aim, baselines }
   })
 
   Model { inputs, pairs: recording.pairs.map(pair => ModelPair { pair }) }
