@@ -57,7 +57,7 @@ a *glitch*.
 | `bit` | | Its place in the word, from 0 to 63. |
 | `method` | `:settle` | How a change is confirmed. See below. |
 | `is_active_low` | `false` | Whether a 0 means on. |
-| `min_wait`, `max_wait` | `2ms`, `25ms` | The wait's limits. Keep `max_wait` below the shortest real press. For a fixed wait, make them equal. |
+| `min_wait`, `max_wait` | `2ms`, `25ms` | The wait's limits. Keep `max_wait` above the longest pause in a bounce, and below the shortest real press or release, less its bounce. For a fixed wait, make them equal. |
 | `first_wait` | `max_wait` | The wait to start from. |
 | `baseline` | learned | The contact's typical bounce each way when it was healthy. |
 | `wear_factor`, `wear_margin` | `2`, `2ms` | How far its bounce may grow. |

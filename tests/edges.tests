@@ -19,6 +19,13 @@ test "a glitch makes no edge, and doesn't date the next one" {
   expect feed(edit button, [(100, 1), (101, 0), (200, 1), (300, 1)]) == [on(0, 200ms, 225ms)]
 }
 
+test "a press has to outlast its own bounce by max_wait" {
+  var long = watching(Input { bit: 0 }), short = watching(Input { bit: 0 })
+  expect feed(edit long, [(100, 1), (105, 0), (110, 1), (135, 0), (200, 0)])
+    == [on(0, 100ms, 135ms), off(0, 135ms, 159_375us)]
+  expect feed(edit short, [(100, 1), (105, 0), (110, 1), (134, 0), (200, 0)]) == []
+}
+
 test "an active-low input is on while its bit is 0" {
   var button = watching(Input { bit: 63, is_active_low: true })
   expect feed(edit button, [(100, u64(1) << 63), (200, u64(1) << 63)]) == [off(63, 100ms, 125ms)]
