@@ -119,6 +119,10 @@ and `baseline`, and pass them back as the input's `first_wait` and `baseline`.
   If no sample comes later than it, each event is returned at the time that it's confirmed.
 - Each call's events are in order of confirmation. A sample is refused only if it's from the past,
   and then nothing changes.
+- `Debouncer.new` accepts all valid settings, and no others. Each input needs its own bit,
+  `0 < min_wait <= first_wait <= max_wait`, a `wear_factor` of at least 1, and no negative time. Each
+  pair needs two different inputs and a positive `timeout`, and no other pair may have the same
+  `first` and `second`.
 - No index or sum can panic, except by one explicit `panic` if a count of flickers, changes or
   glitches reaches 2^63. That's the call that `stet add` mentions, and it's checked at run time.
 
@@ -137,7 +141,7 @@ pairs' events that have the same time.
 - A status's measurements.
 - That an input reads its own bit the right way up. It's proved to ignore the others.
 - The order of events that are confirmed at the same time.
-- Which settings are accepted or refused.
+- Which `SetupError` bad settings get.
 
 Besides examples, the tests compare each call's events, statuses and faults with a tick-by-tick
 model's, under three ways of sampling and with several samples at the same time. They also check

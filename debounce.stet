@@ -57,6 +57,14 @@ pub type Debouncer {
 // Starts from a first sample, which gives each input its level and makes no edges.
 pub fn Debouncer.new(inputs: [Input], now: Duration, word: u64, pairs: [Pair] = []) -> Debouncer
     fails SetupError {
+  claim succeeds
+    == (settings.are_valid_inputs(inputs)
+      and settings.are_valid_pairs(pairs)
+      and every pair in pairs {
+        settings.has_input(inputs, pair.first) and settings.has_input(inputs, pair.second)
+      })
+
+  claim if succeeds { result.now == now and result.word == word }
   claim if succeeds {
     result.contacts.size == inputs.size and every index, contact in result.contacts {
       identical(contact, Contact.new(inputs[index], inputs[index].reads_on(word)))

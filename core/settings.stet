@@ -96,14 +96,33 @@ SetupError is Shown {
   }
 }
 
-pub fn check_inputs(inputs: [Input]) fails SetupError {
-  claim if succeeds {
-    every index, input in inputs {
-      input.has_valid_waits()
-        and input.max_burst >= 0s
-        and every earlier in 0..index { inputs[earlier].bit != input.bit }
+// The settings that a caller may give. These share nothing with the checks that they judge.
+pub spec fn are_valid_inputs(inputs: [Input]) -> Bool {
+  every index, input in inputs {
+    0s < input.min_wait <= (input.first_wait else input.max_wait) <= input.max_wait
+      and input.wear_factor >= 1
+      and input.wear_margin >= 0s
+      and (input.baseline.turning_on else 0s) >= 0s
+      and (input.baseline.turning_off else 0s) >= 0s
+      and input.max_burst >= 0s
+      and every earlier in 0..index { inputs[earlier].bit != input.bit }
+  }
+}
+
+pub spec fn are_valid_pairs(pairs: [Pair]) -> Bool {
+  every index, pair in pairs {
+    pair.first != pair.second and pair.timeout > 0s and every earlier in 0..index {
+      pairs[earlier].first != pair.first or pairs[earlier].second != pair.second
     }
   }
+}
+
+pub spec fn has_input(inputs: [Input], bit: Bit) -> Bool {
+  any input in inputs { input.bit == bit }
+}
+
+pub fn check_inputs(inputs: [Input]) fails SetupError {
+  claim succeeds == are_valid_inputs(inputs)
 
   for index, input in inputs {
     if inputs[..index].any(other => other.bit == input.bit) { fail :repeated_bit(input.bit) }
@@ -114,13 +133,7 @@ pub fn check_inputs(inputs: [Input]) fails SetupError {
 }
 
 pub fn check_pairs(pairs: [Pair]) fails SetupError {
-  claim if succeeds {
-    every index, pair in pairs {
-      pair.timeout > 0s and every earlier in 0..index {
-        pairs[earlier].first != pair.first or pairs[earlier].second != pair.second
-      }
-    }
-  }
+  claim succeeds == are_valid_pairs(pairs)
 
   for index, pair in pairs {
     (first, second) = (pair.first, pair.second)

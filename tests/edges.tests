@@ -57,6 +57,11 @@ test "a sample from the past is refused, and changes nothing" {
   expect button.update(200ms, 1) == [on(0, 100ms, 125ms)]
 }
 
+test "a sample from before the first is refused" {
+  var button = Debouncer.new([Input { bit: 0 }], 100ms, 0)
+  expect button.update(99ms, 0) fails TimeWentBack { latest: 100ms, given: 99ms }
+}
+
 test "a bit can't be an input twice" {
   expect Debouncer.new([Input { bit: 3 }, Input { bit: 3 }], 0s, 0) fails :repeated_bit(3)
 }

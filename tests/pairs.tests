@@ -1,4 +1,4 @@
-import debounce { Debouncer, Input, Pair, Relation }
+import debounce { Bit, Debouncer, Input, Pair, Relation }
 import ./helpers { feed, on, without_edges }
 
 const inputs = [Input { bit: 0, min_wait: 25ms }, Input { bit: 1, min_wait: 25ms }]
@@ -100,4 +100,12 @@ test "a pair needs two different inputs and a timeout, and can't be repeated" {
   expect Debouncer.new(inputs, 0s, 0, [Pair { ..pair, second: 0 }]) fails :paired_with_itself(0)
   expect Debouncer.new(inputs, 0s, 0, [Pair { ..pair, timeout: 0s }]) fails :bad_timeout(0, 1)
   expect Debouncer.new(inputs, 0s, 0, [pair, pair]) fails :repeated_pair(0, 1)
+}
+
+test "an input may be in several pairs, on either side" {
+  bits: List<(Bit, Bit)> = [(0, 1), (0, 2), (2, 1), (1, 0)]
+  pairs = bits.map(((first, second)) => Pair { ..pair, first, second })
+  var panel = Debouncer.new(List.filled_by(3, bit => Input { bit }), 0s, 0b001, pairs)
+  _ = panel.update(1s, 0b001)
+  expect panel.faults() == [:disagreeing(0, 1), :disagreeing(0, 2), :disagreeing(1, 0)]
 }
