@@ -104,6 +104,7 @@ and `baseline`, and pass them back as the input's `first_wait` and `baseline`.
   confirmed.
 - An `:integrate` burst is over by the first sample at which either level has won, and not before.
 - A wait never leaves its limits.
+- An input reads as on just when its bit is 1, or 0 if it's active low.
 - An input's state and events depend only on its own settings and its own bit. Other bits, pairs and
   extra samples that repeat its level don't change them.
 - A level that holds for `max_wait` has been reported by the next sample. Apart from `:eager`'s edge
@@ -139,7 +140,6 @@ pairs' events that have the same time.
 - Exactly when each method confirms, and the values that waits take within their limits.
 - When a contact counts as worn or chattering, and the exact dates of flags and clears.
 - A status's measurements.
-- That an input reads its own bit the right way up. It's proved to ignore the others.
 - The order of events that are confirmed at the same time.
 - Which `SetupError` bad settings get.
 

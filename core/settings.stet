@@ -39,7 +39,12 @@ pub data Input {
 }
 
 // Returns this input's raw level in a word.
-pub fn Input.reads_on(self, word: u64) -> Bool { (((word >> @bit) & 1) == 1) != @is_active_low }
+pub fn Input.reads_on(self, word: u64) -> Bool {
+  spec is_high = (word & (u64(1) << @bit)) != 0
+  claim result == if @is_active_low { not is_high } else { is_high }
+
+  (((word >> @bit) & 1) == 1) != @is_active_low
+}
 
 pub fn Input.starting_wait(self) -> Duration { @first_wait else @max_wait }
 
