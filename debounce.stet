@@ -208,6 +208,11 @@ pub spec fn Debouncer.has_fault(self, fault: Fault) -> Bool {
     or (any watch in @watches { watch.has_fault(fault) })
 }
 
+// Whether the input at a place in the list is in a given state, for the laws about whole runs.
+internal spec fn Debouncer.has_contact(self, index: Int, contact: Contact) -> Bool {
+  0 <= index < @contacts.size and identical(@contacts[index], contact)
+}
+
 fn update_contacts(edit contacts: [Contact], now: Duration, word: u64) -> List<Event> {
   proved require has_distinct_bits(contacts), every contact in contacts { contact.is_valid_at(now) }
   claim is_in_order(result) and every contact in contacts { not is_due(contact.deadline(), now) }
