@@ -129,12 +129,11 @@ and `baseline`, and pass them back as the input's `first_wait` and `baseline`.
 
 The claims are about calls that return, so they don't cover that panic or running out of memory.
 
-The laws about whole runs are in proved.stet and its parts in proofs/. The one on flags and clears is
-for a whole Debouncer, and the others are for one input or one pair. `Debouncer.new` and `update` are
-proved to treat each input and pair exactly as they would treat that one. The last step, of putting
-those two proofs together, isn't itself a claim. Independence is of what's reported and how it's
-dated. An extra sample may deliver an event sooner, and so change the order of different inputs' and
-pairs' events that have the same time.
+The laws about whole runs are in proved.stet and its parts in proofs/. Most are about one input or one
+pair, and proofs/whole_runs.stet proves that over any run, a Debouncer gives each input and pair just
+the events that it would have had alone. Independence is of what's reported and how it's dated. An
+extra sample may deliver an event sooner, and so change the order of different inputs' and pairs'
+events that have the same time.
 
 ## What's only tested
 - Exactly when each method confirms, and the values that waits take within their limits.

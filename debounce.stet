@@ -208,9 +208,15 @@ pub spec fn Debouncer.has_fault(self, fault: Fault) -> Bool {
     or (any watch in @watches { watch.has_fault(fault) })
 }
 
-// Whether the input at a place in the list is in a given state, for the laws about whole runs.
+// These three let the laws about whole runs say what state a Debouncer is in.
+internal spec fn Debouncer.is_at(self, now: Duration) -> Bool { @now == now }
+
 internal spec fn Debouncer.has_contact(self, index: Int, contact: Contact) -> Bool {
   0 <= index < @contacts.size and identical(@contacts[index], contact)
+}
+
+internal spec fn Debouncer.has_watch(self, index: Int, watch: PairWatch) -> Bool {
+  0 <= index < @watches.size and @watches[index] == watch
 }
 
 fn update_contacts(edit contacts: [Contact], now: Duration, word: u64) -> List<Event> {

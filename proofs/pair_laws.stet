@@ -4,7 +4,7 @@
 part of proved
 
 import ../core/deadlines { is_due }
-import ../core/event { Moves, moves_of }
+import ../core/event { Moves, moves_in, moves_of }
 import ../core/pair_watch { PairWatch }
 
 pub data LonePair { first: Contact, second: Contact, watch: PairWatch }
@@ -33,6 +33,8 @@ fn LonePair.update(edit self, latest: ProofOnly<Duration>, reading: PairReading)
     before.second.moves(reading.at, reading.second_is_on),
   )
 
+  claim moves_in(result.first) == before.first.moves(reading.at, reading.first_is_on)
+  claim moves_in(result.second) == before.second.moves(reading.at, reading.second_is_on)
   claim (@first, result.first) == before.first.updated(reading.at, reading.first_is_on)
   claim (@second, result.second) == before.second.updated(reading.at, reading.second_is_on)
 

@@ -3,7 +3,7 @@
 
 part of proved
 
-import ../core/event { events_of }
+import ../core/event { Source, events_of }
 
 // Over any run, an input's events are those of a Contact that's given only its own bit. So its
 // edges alternate, from its level in the first word to the one in its status.
@@ -38,4 +38,55 @@ pub fn input_runs_as_if_alone(
   }
 
   (debouncer, all, own)
+}
+
+// Over any run, a pair's events are those of a LonePair that's given only its own two bits.
+pub fn pair_runs_as_if_alone(
+  inputs: [Input],
+  pairs: [Pair],
+  index: Int,
+  places: (Int, Int),
+  first: Sample,
+  samples: [Sample],
+) -> (List<Event>, List<Event>) fails SetupError | TimeWentBack {
+  proved require 0 <= index < pairs.size
+  proved require 0 <= places.0 < inputs.size and inputs[places.0].bit == pairs[index].first
+  proved require 0 <= places.1 < inputs.size and inputs[places.1].bit == pairs[index].second
+  spec source = Source.pair(pairs[index].first, pairs[index].second)
+  claim if succeeds { events_of(source, result.0) == result.1 }
+
+  var debouncer = Debouncer.new(inputs, first.at, first.word, pairs)
+  (one, other) = (inputs[places.0], inputs[places.1])
+  (one_is_on, other_is_on) = (one.reads_on(first.word), other.reads_on(first.word))
+  var lone = LonePair {
+    first: Contact.new(one, one_is_on),
+    second: Contact.new(other, other_is_on),
+    watch: PairWatch.new(pairs[index], first.at, one_is_on, other_is_on),
+  }
+
+  var all = List<Event>(), own = List<Event>(), latest = first.at
+  for Sample { at, word } in samples {
+    invariant debouncer.has_contact(places.0, lone.first) and lone.first.input == one
+    invariant debouncer.has_contact(places.1, lone.second) and lone.second.input == other
+    invariant debouncer.has_watch(index, lone.watch) and lone.watch.pair == pairs[index]
+    invariant debouncer.is_at(latest)
+    invariant events_of(source, all) == own
+
+    more = debouncer.update(at, word)
+    reading = PairReading {
+      at,
+      first_is_on: one.reads_on(word),
+      second_is_on: other.reads_on(word),
+    }
+
+    reported = lone.update(proof_only(latest), reading)
+    prove events_of(:input(one.bit), more) == reported.first
+    prove events_of(:input(other.bit), more) == reported.second
+    prove events_of(source, more) == reported.pair
+    all.extend(more)
+    own.extend(reported.pair)
+    latest = at
+  }
+
+  (all, own)
 }
