@@ -139,6 +139,8 @@ pub fn Debouncer.update(edit self, now: Duration, word: u64) -> List<Event> fail
   if word == @word and not has_deadline_passed { return [] }
 
   var events = update_contacts(edit @contacts, now, word)
+
+  // No edge is older than anything that a pair has seen.
   prove every event in events { old @now <= event.confirmed_at() <= now }
   update_watches(edit @watches, now, edit events)
   @word = word
@@ -208,9 +210,7 @@ pub spec fn Debouncer.has_fault(self, fault: Fault) -> Bool {
     or (any watch in @watches { watch.has_fault(fault) })
 }
 
-// These three let the laws about whole runs say what state a Debouncer is in.
-internal spec fn Debouncer.is_at(self, now: Duration) -> Bool { @now == now }
-
+// These two let the laws about whole runs say what state a Debouncer is in.
 internal spec fn Debouncer.has_contact(self, index: Int, contact: Contact) -> Bool {
   0 <= index < @contacts.size and identical(@contacts[index], contact)
 }

@@ -25,6 +25,7 @@ pub fn edges_alternate(edit contact: Contact, start: Duration, readings: [Readin
 
   var events = List<Event>()
   for index, reading in readings {
+    // Each reading leaves the contact fit to take the next.
     invariant contact.is_valid_at(time_before(start, readings, index))
 
     more = contact.update(reading.at, reading.is_on)
@@ -99,6 +100,8 @@ pub fn integrate_burst_ends_at_first_win(
     invariant contact.burst?.last_flicker == flickers[index - 1]
     invariant has_counted(contact, flickers, index - 1)
     invariant contact.wait() == (old contact).wait() and contact.is_on == old contact.is_on
+
+    // Any edge so far has the burst's date.
     invariant are_dated(events, flickers[0])
 
     events.extend(contact.update(flickers[index], not contact.reads_on))

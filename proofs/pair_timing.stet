@@ -117,6 +117,7 @@ pub fn pair_is_flagged_just_when_overdue(
       reading.at,
     )
 
+    // New edges change nothing about the past, so earlier flags are still justified.
     proof past_flags_stand(
       history_of(pair, start, earlier),
       history_of(pair, start, all),
@@ -125,6 +126,7 @@ pub fn pair_is_flagged_just_when_overdue(
     )
   }
 
+  // A watch whose timer describes the history is flagged just when that is overdue.
   proof flag_means_overdue(history_of(pair, start, all), lone.watch, now)
   (all, lone.watch.is_flagged)
 }

@@ -69,8 +69,6 @@ pub fn pair_runs_as_if_alone(
     invariant debouncer.has_contact(places.0, lone.first) and lone.first.input == one
     invariant debouncer.has_contact(places.1, lone.second) and lone.second.input == other
     invariant debouncer.has_watch(index, lone.watch) and lone.watch.pair == pairs[index]
-    invariant debouncer.is_at(latest)
-    invariant events_of(source, all) == own
 
     more = debouncer.update(at, word)
     reading = PairReading {
