@@ -74,6 +74,9 @@ zero at a burst's first flicker, and never go below zero. The first to reach the
 the burst, as a change if it's the new level and as a glitch if it's the old one. The next flicker
 starts a new burst. So a line with sparse spikes counts glitches, and isn't chattering.
 
+A long bounce can be cut into several bursts in the same way, and only the one that makes the change
+is judged for wear. So `:integrate` can miss wear that the other methods flag.
+
 The readings can't tell a spike from a flicker. So spikes near a change count as its bounce: they can
 date it early, and can make the contact look worn. A spike that comes with the change, or just after
 it, can also date it as late as that spike's end.
@@ -82,6 +85,9 @@ The wait aims for twice the length of the latest burst. The aim rises at once, a
 the way with each change. If two bursts are less than `max_wait` apart, it rises to twice that pause.
 The wait stops at `max_wait`, but the aim can reach twice that. So after a long bounce, the wait stays
 at its limit for a few changes.
+
+A pause that outlasts the wait cuts a bounce in two. So the first rough change after many clean ones
+can be dated late, or give extra edges. If that matters, raise `min_wait`.
 
 ## Faults
 Each is flagged once when it appears, and cleared once when it goes. Edges are reported either way.
@@ -92,10 +98,12 @@ Each is flagged once when it appears, and cleared once when it goes. Edges are r
 | `:chattering(bit)` | A burst has flickered for longer than `max_burst`. |
 | `:disagreeing(first, second)` | The reported levels of a `Pair { first, second, should_be, timeout }` haven't been `:same` or `:opposite`, as they should be, for its `timeout`. Allow in that for a contact's bounce and `max_wait`. |
 
-A pair's timer starts again when its contacts agree, unless they part at that same instant.
+A pair's timer starts again when its contacts agree, unless they part at that same instant. An
+`:eager` glitch counts as agreeing, so use another method for a pair whose lines pick up spikes.
 
 Wear usually takes longer than a program runs. To carry on after a restart, save each status's `wait`
-and `baseline`, and pass them back as the input's `first_wait` and `baseline`.
+and `baseline`, and pass them back as the input's `first_wait` and `baseline`. Recent bounces and flags
+aren't kept, so each run has to see 15 changes in one direction before it can flag wear.
 
 ## What's proved
 - Each input's edges strictly alternate between on and off, over any number of samples.
@@ -138,6 +146,8 @@ events that have the same time.
 ## What's only tested
 - Exactly when each method confirms, and the values that waits take within their limits.
 - When a contact counts as worn or chattering, and the exact dates of flags and clears.
+- That with `:settle` or `:eager`, a bounce that repeats is learned from one press, if its pauses are
+  below `max_wait`. Pauses of a few microseconds aren't tried.
 - A status's measurements.
 - The order of events that are confirmed at the same time.
 - Which `SetupError` bad settings get.
