@@ -1,7 +1,11 @@
 // Laws about whole runs of readings. They're about one Contact, and `Debouncer.update` claims that
 // each of its inputs behaves exactly as a lone Contact does. The package's users can't import this.
 
-part proofs/fault_laws, proofs/pair_laws, proofs/pair_timing, proofs/whole_runs
+part proofs/fault_laws
+part proofs/learning_laws
+part proofs/pair_laws
+part proofs/pair_timing
+part proofs/whole_runs
 
 import ./core/contact { Contact }
 import ./core/event { Event, level_after }

@@ -1,3 +1,4 @@
+import arrays
 import debounce { Burst, Input, Method }
 import ./helpers { edge_dates, feed, flip, on, operate, status_of, watching }
 
@@ -69,37 +70,53 @@ test "a pause of nearly max_wait is still covered after a clean change the other
   expect status_of(button).recent_bounce.turning_on == 24ms
 }
 
-// A pause in a bounce, in thousandths of max_wait.
+// A pause in a bounce, in thousandths of a limit.
 type Pause = Int where 1 <= it <= 999
 
-// Returns the flickers of a change that goes back and forth once for each pair of pauses.
-fn bounce_from(start: Duration, pauses: [(Pause, Pause)], input: Input) -> List<Duration> {
-  var flickers: List<Duration> = [start], at = start
-  for pause in pauses.flat_map(((first, second)) => [first, second]) {
-    at += input.max_wait * pause / 1000
-    flickers.push(at)
+// The limits on how long a bouncing contact stays at its new level, and back at its old one.
+data PauseLimits { touch: Duration, gap: Duration }
+
+// Returns the flickers of a change at time 0 that goes back and forth once for each pair of pauses.
+fn bounce_of(pauses: [(Pause, Pause)], limits: PauseLimits) -> List<Duration> {
+  var flickers: List<Duration> = [0s], at = 0s
+  for (touch, gap) in pauses {
+    for pause in [limits.touch * touch / 1000, limits.gap * gap / 1000] {
+      at += pause
+      flickers.push(at)
+    }
   }
 
   flickers
 }
 
-// Integrate is left out, since its bursts may end while the contact is still bouncing.
 test "a bounce that repeats is learned from one press, if its pauses are below max_wait" (
   closing: [(Pause, Pause)],
   opening: [(Pause, Pause)],
 ) {
-  limits = Input { bit: 0, min_wait: each(100us, 2ms), max_wait: each(5ms, 25ms) }
-  first_wait = each(limits.min_wait, limits.max_wait)
-  input = Input { ..limits, method: each(:settle, :eager), first_wait }
+  (min_wait, max_wait) = (each(100us, 2ms), each(5ms, 25ms))
+  fixed = Input { bit: 0, method: each(Method.all), min_wait: max_wait, max_wait }
+  learning = Input { ..fixed, min_wait, first_wait: each(min_wait, max_wait) }
+
+  // One long pause takes the wait to its limit, so bounces that have none are tried too.
+  limits = PauseLimits { touch: max_wait / each(1, 5, 50), gap: max_wait / each(1, 5, 50) }
+  bounces = [bounce_of(closing, limits), bounce_of(each(opening, []), limits)]
   changes = List.filled_by(12, index => index * 1h)
   var flickers = List<Duration>()
   for index, at in changes {
-    flickers.append(bounce_from(at, if index % 2 == 0 { closing } else { opening }, input))
+    flickers.append(bounces[index % 2].map(offset => at + offset))
   }
 
-  var button = watching(input)
-  dates = edge_dates(flip(edit button, flickers, until: 12h))
-  expect dates.filter(at => at >= changes[2]) == changes[2..]
+  [dates, fixed_dates] = arrays.map([learning, fixed], input => {
+    var button = watching(input)
+    edge_dates(flip(edit button, flickers, until: 12h)).filter(at => at >= changes[2])
+  })
+
+  expect dates == fixed_dates
+
+  // Even with the longest wait, integrate may cut up a bounce that lasts that long.
+  if fixed.method is not :integrate or bounces.all(bounce => bounce.all(at => at < max_wait)) {
+    expect dates == changes[2..]
+  }
 }
 
 test "clean presses as short as max_wait aren't taken for bounce" {
