@@ -23,12 +23,16 @@
 
 ## Rules that must always hold
 1. I never get two "on" edges or two "off" edges in a row from one input.
-2. An edge is dated from the first flicker of its burst, however late it's confirmed.
+2. An edge is dated from the first flicker of its own burst, however late it's confirmed. So endless
+   spikes never make an integrate date stale.
 3. A learned waiting time never leaves the limits that I set.
 4. One input's noise never affects an unrelated input, or a pair that it isn't in.
 5. A change that holds still for my longest wait is never lost.
 6. Paired contacts are flagged when they disagree for too long, and not before.
 7. With settle or integrate, an edge is never dated before that input's previous edge was confirmed.
+8. With every method, a bounce that repeats on each press, with pauses below `max_wait` and clean
+   releases between, is learned from one press. Later presses are dated just as they would be with
+   the wait fixed at `max_wait`. Pauses of a few microseconds may be an exception.
 
 ## Other rules
 - A deadline that falls exactly on a sample is met before that sample's word is read.

@@ -86,6 +86,12 @@ the way with each change. If two bursts are less than `max_wait` apart, it rises
 The wait stops at `max_wait`, but the aim can reach twice that. So after a long bounce, the wait stays
 at its limit for a few changes.
 
+With `:integrate`, a burst that starts less than `max_wait` after the previous one's last flicker
+continues the same bounce. The wait then learns from the time between that bounce's first flicker and
+this burst's last, in place of the burst's length. Any number of changes and glitches can join like
+this, so a line with endless spikes stays at `max_wait`. Dates, the last burst, the counts, wear and
+chatter all go by single bursts.
+
 A pause that outlasts the wait cuts a bounce in two. So the first rough change after many clean ones
 can be dated late, or give extra edges. If that matters, raise `min_wait`.
 
@@ -112,6 +118,8 @@ aren't kept, so each run has to see 15 changes in one direction before it can fl
   confirmed.
 - An `:integrate` burst is over by the first sample at which either level has won, and not before.
 - A wait never leaves its limits.
+- After any flickers that are each less than `max_wait` apart, and then `max_wait` of stillness, an
+  `:integrate` input's wait is `max_wait`, or at least twice the time from the first to the last.
 - An input reads as on just when its bit is 1, or 0 if it's active low.
 - An input's state and events depend only on its own settings and its own bit. Other bits, pairs and
   extra samples that repeat its level don't change them.
@@ -144,10 +152,11 @@ extra sample may deliver an event sooner, and so change the order of different i
 events that have the same time.
 
 ## What's only tested
-- Exactly when each method confirms, and the values that waits take within their limits.
+- Exactly when each method confirms, and the exact values that waits take.
 - When a contact counts as worn or chattering, and the exact dates of flags and clears.
-- That with `:settle` or `:eager`, a bounce that repeats is learned from one press, if its pauses are
-  below `max_wait`. Pauses of a few microseconds aren't tried.
+- That with every method, a bounce that repeats is learned from one press, if its pauses are below
+  `max_wait`: later presses are dated just as with the wait fixed at `max_wait`. Waits and pauses
+  that are all of a few microseconds aren't tried.
 - A status's measurements.
 - The order of events that are confirmed at the same time.
 - Which `SetupError` bad settings get.

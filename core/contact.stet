@@ -52,6 +52,9 @@ pub type Contact {
   // for the other. Only `integrate` earns any.
   pub readonly credit: Duration = 0s,
   pub readonly other_credit: Duration = 0s,
+  // The first flicker of the bounce that the wait learns from. It's that of the latest burst,
+  // unless `integrate` has joined that burst to earlier ones. It isn't read before the first burst.
+  pub readonly bounce_started_at: Duration = 0s,
   last_burst: Burst? = none,
   changes: Int = 0,
   glitches: Int = 0,
@@ -63,11 +66,14 @@ pub type Contact {
 // What holds between calls, where `now` is the time of the latest reading.
 pub spec fn Contact.is_valid_at(self, now: Duration) -> Bool {
   if @burst is some(burst) {
-    burst.started_at <= burst.last_flicker <= now
+    @bounce_started_at <= burst.started_at <= burst.last_flicker <= now
       and @could_have_earned(@credit, burst)
       and @could_have_earned(@other_credit, burst)
   } else {
-    @is_on == @reads_on and @credit == 0s and @other_credit == 0s
+    @is_on == @reads_on
+      and @credit == 0s
+      and @other_credit == 0s
+      and (@last_burst is none or @bounce_started_at <= now)
   }
 }
 
@@ -243,10 +249,14 @@ fn Contact.flicker(edit self, now: Duration) -> Event? {
 }
 
 fn Contact.start_burst(edit self, now: Duration) -> Event? {
+  var is_same_bounce = false
   if @last_burst is some(last) {
-    @aim = learning.after_pause(@input, @aim, now - last.last_flicker)
+    pause = now - last.last_flicker
+    @aim = learning.after_pause(@input, @aim, pause)
+    is_same_bounce = learning.continues_bounce(@input, pause)
   }
 
+  if not is_same_bounce { @bounce_started_at = now }
   @burst = Burst { started_at: now, last_flicker: now, flickers: 1 }
   if @input.method is :eager { @confirm(now, now) } else { none }
 }
@@ -272,12 +282,15 @@ fn Contact.end_burst(edit self, burst: Burst, ended_at: Duration) -> List<Event>
   @credit = 0s
   @other_credit = 0s
   @last_burst = burst
+
+  // The wait learns from the whole bounce, but wear doesn't, since that may be a run of spikes.
+  whole_bounce = burst.last_flicker - @bounce_started_at
   if burst.is_glitch() {
     @glitches = one_more(@glitches)
-    @aim = learning.after_glitch(@input, @aim, burst.length())
+    @aim = learning.after_glitch(@input, @aim, whole_bounce)
   } else {
     @changes = one_more(@changes)
-    @aim = learning.after_change(@input, @aim, burst.length())
+    @aim = learning.after_change(@input, @aim, whole_bounce)
     if @judge_wear(burst.length(), ended_at) is some(event) { events.push(event) }
   }
 

@@ -36,6 +36,12 @@ pub fn after_pause(input: Input, aim: Duration, pause: Duration) -> Duration {
   if pause < input.max_wait { max(aim, aim_for(input, pause)) } else { aim }
 }
 
+// Returns whether a burst that starts after a pause is learned as part of the bounce before it. The
+// other methods only need a wait that covers each pause, but `integrate` adds the pauses up.
+pub fn continues_bounce(input: Input, pause: Duration) -> Bool {
+  input.method is :integrate and pause < input.max_wait
+}
+
 // A bounce counts for max_wait at most, so that a spell of chatter is soon forgotten.
 fn aim_for(input: Input, bounce: Duration) -> Duration {
   max(input.min_wait, min(bounce, input.max_wait) * safety_factor)

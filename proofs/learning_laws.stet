@@ -17,6 +17,12 @@ pub fn integrate_learns_whole_bounce(edit contact: Contact, flickers: [Duration]
   claim contact.wait() >= min((flickers[last] - flickers[0]) * 2, max_wait)
 
   _ = contact.update(flickers[0], not contact.reads_on)
-  for index in 1..flickers.size { _ = contact.update(flickers[index], not contact.reads_on) }
+  for index in 1..flickers.size {
+    invariant contact.burst?.last_flicker == flickers[index - 1]
+    invariant contact.bounce_started_at <= flickers[0]
+
+    _ = contact.update(flickers[index], not contact.reads_on)
+  }
+
   _ = contact.update(later, contact.reads_on)
 }

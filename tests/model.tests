@@ -14,6 +14,8 @@ data ModelInput {
   aim: Int,
   // The ticks of the flickers in the burst that's under way.
   flickers: List<Int> = [],
+  // Those of all the flickers since the last pause of max_wait or more.
+  since_rest: List<Int> = [],
   last_flicker: Int? = none,
   last_burst: Burst? = none,
   glitches: Int = 0,
@@ -52,6 +54,8 @@ fn ModelInput.read_word(edit self, tick: Int, word: u64, edit events: List<Event
     if @input.method is :eager { @report(tick, edit events) }
   }
 
+  if @last_flicker is some(last) and (tick - last) * 1us >= @input.max_wait { @since_rest.clear() }
+  @since_rest.push(tick)
   @last_flicker = tick
   if (tick - @flickers[0]) * 1us > @input.max_burst and not @is_chattering {
     @is_chattering = true
@@ -71,7 +75,8 @@ fn ModelInput.finish(edit self, tick: Int, edit events: List<Event>) {
   @is_chattering = false
 
   bounce = @flickers[@flickers.size - 1] - @flickers[0]
-  target = @target(bounce)
+  learned_from = if @input.method is :integrate { @since_rest } else { @flickers }
+  target = @target(learned_from[learned_from.size - 1] - learned_from[0])
   @aim = max(@aim, target)
   if @flickers.size % 2 == 1 {
     @aim = (7 * @aim + target) / 8

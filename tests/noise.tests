@@ -21,6 +21,13 @@ test "integrate gives each change on a spiky line its own date" {
   expect status_of(line).changes == 4 and line.faults() == []
 }
 
+test "endless spikes keep integrate's wait at max_wait" {
+  var line = watching(Input { bit: 0, method: :integrate, first_wait: 2ms })
+  changes = List.filled_by(20, index => (index + 1) * 100ms)
+  expect flip(edit line, spikes(500us, 100us, 3ms, 700) + changes, until: 3s).size == 20
+  expect status_of(line).wait == 25ms
+}
+
 // The spikes take up a tenth of the time at most, and come too often for a wait of 25ms to pass.
 type SpikeMicros = Int where 1 <= it <= 100
 type PeriodMicros = Int where 1000 <= it <= 25_000
