@@ -1,25 +1,7 @@
 # Notes
 
 ## Open questions
-- Should `:integrate` measure a bounce across the bursts that it's cut into? Today learning and wear
-  go by single bursts, as you asked, so it can miss wear that `:settle` flags. With `max_wait` at 5ms,
-  a bounce of brief dropouts that grows from 2ms to 50ms is never flagged. With the defaults, a clean
-  contact that starts to touch twice, 3ms apart, before it closes is dated 6ms late every time, and
-  its bounce shows as 0. Joining bursts would mend both, but would take sparse spikes for wear.
-- Should a pause below `max_wait` always count as part of a bounce? Today one that outlasts the
-  learned wait ends the burst. So after a clean spell, flickers at 0, 1 and 4ms give an edge dated
-  4ms, or three edges with `:eager`. The wait then rises. The other choice is to date such an edge from
-  the earlier piece, so that a lone spike could date it up to `max_wait` early.
-- Should a glitch on an `:eager` contact restart its pair's timer? Today it does, since the glitch is
-  reported. So a stuck contact with a spike every 300ms is never flagged under a timeout of 500ms.
-  The other choice is to count its edge only once the burst ends as a change, which delays clears.
-- Should recent bounces be kept across a restart? Today only the wait and the baseline can be, so a
-  program whose runs each see under 15 changes one way never flags wear. The other choice is a
-  larger state to save.
-- Should a flagged pair be cleared if its contacts agree for no time at all? That takes an `:eager`
-  edge at the very instant of another edge. Today it's cleared, and flagged again at that instant.
-  Noise on another input can bring a sample between the two edges, so by rule 4 the only other
-  choice is to hold the clear back until a later sample, which would make ordinary clears late.
+None.
 
 ## Rules that must always hold
 1. I never get two "on" edges or two "off" edges in a row from one input.

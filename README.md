@@ -75,7 +75,11 @@ the burst, as a change if it's the new level and as a glitch if it's the old one
 starts a new burst. So a line with sparse spikes counts glitches, and isn't chattering.
 
 A long bounce can be cut into several bursts in the same way, and only the one that makes the change
-is judged for wear. So `:integrate` can miss wear that the other methods flag.
+is judged for wear, since the others may be spikes. So a small `max_wait` can hide wear from
+`:integrate`: at 5ms, a bounce of brief dropouts that grows from 2ms to 50ms is never flagged. To
+avoid that, set `max_wait` above the whole length of the longest bounce that a worn contact may have,
+from its first flicker to its last, and not just above its longest pause. That will be more than
+`baseline * wear_factor + wear_margin`. If your presses are too short for such a wait, use `:settle`.
 
 The readings can't tell a spike from a flicker. So spikes near a change count as its bounce: they can
 date it early, and can make the contact look worn. A spike that comes with the change, or just after
@@ -105,7 +109,8 @@ Each is flagged once when it appears, and cleared once when it goes. Edges are r
 | `:disagreeing(first, second)` | The reported levels of a `Pair { first, second, should_be, timeout }` haven't been `:same` or `:opposite`, as they should be, for its `timeout`. Allow in that for a contact's bounce and `max_wait`. |
 
 A pair's timer starts again when its contacts agree, unless they part at that same instant. An
-`:eager` glitch counts as agreeing, so use another method for a pair whose lines pick up spikes.
+`:eager` glitch is reported, so it counts as agreeing, and a stuck `:eager` contact on a spiky line
+may never be flagged. Use another method for a pair whose lines pick up spikes.
 
 Wear usually takes longer than a program runs. To carry on after a restart, save each status's `wait`
 and `baseline`, and pass them back as the input's `first_wait` and `baseline`. Recent bounces and flags

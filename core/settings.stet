@@ -24,7 +24,8 @@ pub data Input {
   // Keep this above your polling interval, or a glitch in one sample can pass for a change.
   min_wait: Duration = 2ms,
   // Keep this below the shortest real press or release, less its bounce, since one that holds still
-  // for less can pass for bounce. Keep it above the longest pause in a bounce.
+  // for less can pass for bounce. Keep it above the longest pause in a bounce, and with integrate,
+  // above the whole length of a worn contact's bounce, or that wear may be missed.
   max_wait: Duration = 25ms,
   // The wait to start from, such as one that an earlier run learned. With none, it's max_wait.
   first_wait: Duration? = none,

@@ -48,6 +48,17 @@ test "a glitch on a stuck contact doesn't put off the flag" {
   expect events == [:flagged(:disagreeing(0, 1), 100ms)]
 }
 
+test "each glitch on a stuck eager contact starts its pair's timer again" {
+  eager = inputs.map(input => Input { ..input, method: :eager })
+  var door = Debouncer.new(eager, 0s, 0b01, [Pair { ..pair, timeout: 500ms }])
+  for ms in 300..=30_000 by 300 {
+    expect without_edges(feed(edit door, [(ms, 0b11), (ms + 1, 0b01)])) == []
+  }
+
+  // The last glitch is taken back at 30.026s.
+  expect without_edges(door.update(31s, 0b01)) == [:flagged(:disagreeing(0, 1), 30.526s)]
+}
+
 test "shorted contacts that move at the same instant never agree" {
   var changeover = paired(:opposite, 0b00)
   events = feed(edit changeover, [(50, 0b11), (200, 0b00), (900, 0b00)])

@@ -1,5 +1,5 @@
-import debounce { BounceTimes, Input, Method }
-import ./helpers { feed, on, operate, status_of, watching, without_edges }
+import debounce { BounceTimes, Event, Input, Method }
+import ./helpers { feed, flip, on, operate, status_of, watching, without_edges }
 
 const healthy = BounceTimes { turning_on: 2ms, turning_off: 1ms }
 
@@ -44,6 +44,34 @@ test "a saved baseline finds wear from before a restart, which clears halfway ba
   expect without_edges(operate(edit button, 30, 7ms, 1ms)) == [:flagged(:worn(0), 29s + 32ms)]
   expect without_edges(operate(edit button, 30, 4001us, 1ms)) == []
   expect without_edges(operate(edit button, 30, 4ms, 1ms)) == [:cleared(:worn(0), 75s + 29ms)]
+}
+
+// Returns the flags and clears of a contact whose closing bounce grows from 2ms to 50ms. In each
+// millisecond of that bounce, it's closed for `touch`.
+fn wear_out(input: Input, touch: Duration) -> List<Event> {
+  var flickers = List<Duration>()
+  for press in 0..60 {
+    (start, bounce_ms) = (press * 1s, if press < 20 { 2 } else { 50 })
+    for ms in 0..bounce_ms {
+      flickers.extend([start + ms * 1ms, start + ms * 1ms + touch])
+    }
+
+    flickers.extend([start + bounce_ms * 1ms, start + 500ms])
+  }
+
+  var button = watching(input)
+  without_edges(flip(edit button, flickers, until: 60s))
+}
+
+test "a small max_wait can hide wear from integrate, but not from settle" {
+  input = Input { bit: 0, max_wait: 5ms }
+  expect wear_out(Input { ..input, method: :integrate }, 900us) == []
+  expect wear_out(Input { ..input, method: :settle }, 900us) is [:flagged(:worn(0), _)]
+}
+
+test "integrate finds wear if max_wait is above the whole bounce" {
+  input = Input { bit: 0, method: :integrate, max_wait: 51ms }
+  expect wear_out(input, each(10us, 100us, 500us, 900us, 990us)) is [:flagged(:worn(0), _)]
 }
 
 test "limits that would flag a healthy contact are refused" {
