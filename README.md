@@ -160,8 +160,8 @@ events that have the same time.
 - Exactly when each method confirms, and the exact values that waits take.
 - When a contact counts as worn or chattering, and the exact dates of flags and clears.
 - That with every method, a bounce that repeats is learned from one press, if its pauses are below
-  `max_wait`: later presses are dated just as with the wait fixed at `max_wait`. Waits and pauses
-  that are all of a few microseconds aren't tried.
+  `max_wait`: later presses are dated just as with the wait fixed at `max_wait`. Pauses of a few
+  microseconds may be an exception, and a `min_wait` below 100us isn't tried.
 - A status's measurements.
 - The order of events that are confirmed at the same time.
 - Which `SetupError` bad settings get.

@@ -1,4 +1,3 @@
-import arrays
 import debounce { Burst, Input, Method }
 import ./helpers { edge_dates, feed, flip, on, operate, status_of, watching }
 
@@ -89,6 +88,14 @@ fn bounce_of(pauses: [(Pause, Pause)], limits: PauseLimits) -> List<Duration> {
   flickers
 }
 
+// Returns the dates that an input gives to the edges in some flickers, leaving out any before a
+// time.
+fn dates_from(start: Duration, input: Input, flickers: [Duration]) -> List<Duration> {
+  var button = watching(input)
+  events = flip(edit button, flickers, until: flickers[flickers.size - 1] + input.max_wait)
+  edge_dates(events).filter(at => at >= start)
+}
+
 test "a bounce that repeats is learned from one press, if its pauses are below max_wait" (
   closing: [(Pause, Pause)],
   opening: [(Pause, Pause)],
@@ -106,12 +113,8 @@ test "a bounce that repeats is learned from one press, if its pauses are below m
     flickers.append(bounces[index % 2].map(offset => at + offset))
   }
 
-  [dates, fixed_dates] = arrays.map([learning, fixed], input => {
-    var button = watching(input)
-    edge_dates(flip(edit button, flickers, until: 12h)).filter(at => at >= changes[2])
-  })
-
-  expect dates == fixed_dates
+  dates = dates_from(changes[2], learning, flickers)
+  expect dates == dates_from(changes[2], fixed, flickers)
 
   // Even with the longest wait, integrate may cut up a bounce that lasts that long.
   if fixed.method is not :integrate or bounces.all(bounce => bounce.all(at => at < max_wait)) {
