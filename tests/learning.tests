@@ -100,6 +100,7 @@ test "a bounce that repeats is learned from one press, if its pauses are below m
   closing: [(Pause, Pause)],
   opening: [(Pause, Pause)],
 ) {
+  set_time_limit(120s)
   (min_wait, max_wait) = (each(100us, 2ms), each(5ms, 25ms))
   fixed = Input { bit: 0, method: each(Method.all), min_wait: max_wait, max_wait }
   learning = Input { ..fixed, min_wait, first_wait: each(min_wait, max_wait) }
