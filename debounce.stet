@@ -14,6 +14,7 @@ import ./core/event {
   Moves, Source, are_on_time, events_of, flag_after, is_about, is_in_order, merge, moves_in,
   moves_of, other_sources_keep_flag, source_of,
 }
+import ./core/history { History }
 import ./core/pair_watch { PairWatch }
 import ./core/settings
 
@@ -202,6 +203,11 @@ pub fn Debouncer.faults(self) -> List<Fault> {
   }
 
   faults
+}
+
+// Returns the whole history as one line of printable ASCII, for `resume` to start from.
+pub fn Debouncer.save(self) -> Text {
+  History { inputs: @contacts.map(contact => contact.save()), faults: @faults() }.to_text()
 }
 
 // Whether `faults` lists a fault, for claims to name.

@@ -5,6 +5,7 @@ import ./event {
   Edge, Event, Fault, Moves, are_on_time, flag_after, is_about, is_in_order, level_after, level_at,
   moves_in,
 }
+import ./history { SavedInput }
 import ./learning
 import ./settings { BounceTimes, Input }
 import ./wear { Wear }
@@ -210,6 +211,17 @@ pub fn Contact.status(self) -> Status {
     baseline: @wear.baseline(),
     is_worn: @wear.is_worn(),
     is_chattering: @is_chattering(),
+  }
+}
+
+pub fn Contact.save(self) -> SavedInput {
+  SavedInput {
+    bit: @input.bit,
+    is_on: @is_on,
+    aim: @aim,
+    changes: @changes,
+    glitches: @glitches,
+    wear: @wear,
   }
 }
 

@@ -1,5 +1,6 @@
 // What the package reports.
 
+import bytes { Bytes }
 import ./deadlines { is_due, is_on_time }
 import ./settings { Bit }
 
@@ -16,6 +17,8 @@ pub data Edge {
 // A worn contact bounces for much longer than it used to, and a chattering one won't hold still. A
 // disagreeing pair has been out of step for its timeout.
 pub type Fault = worn(Bit) | chattering(Bit) | disagreeing(Bit, Bit)
+
+pub Fault is Bytes
 
 Fault is Shown {
   fn text(self) -> Text {

@@ -3,6 +3,7 @@
 // Turning on and turning off are judged apart, since most contacts bounce far more one way. Each is
 // judged by a median, so that a few rough operations neither raise a flag nor spoil the baseline.
 
+import bytes { Bytes }
 import ./settings { BounceTimes, Input }
 
 // How many changes in one direction a median covers.
@@ -19,6 +20,10 @@ type Trend {
 }
 
 pub type Wear { turning_on: Trend, turning_off: Trend }
+
+// These are part of a saved history.
+pub Trend is Bytes
+pub Wear is Bytes
 
 pub fn Wear.new(baseline: BounceTimes) -> Wear {
   Wear {

@@ -1,0 +1,50 @@
+// What a Debouncer carries across a restart, and how that's written as text. It holds no times,
+// since the next run's clock is unrelated, and no settings, since the next run gives its own.
+
+import bytes { Bytes }
+import codec
+import crc
+import unicode
+import ./event { Fault }
+import ./settings { Bit }
+import ./wear { Wear }
+
+pub data SavedInput {
+  bit: Bit,
+  // The level that was last reported.
+  is_on: Bool,
+  aim: Duration,
+  changes: Int,
+  glitches: Int,
+  wear: Wear,
+}
+
+// The faults are in the order that they were listed. They're all that's kept of pairs, since
+// whether a pair agrees follows from its inputs' levels, and its timer starts again.
+pub data History { inputs: List<SavedInput>, faults: List<Fault> }
+
+History is Bytes
+
+// A text is this header, the history in base64, a colon, and a checksum of all of those. Change the
+// header's number if a saved type changes, and go on reading the old one.
+const header = "debounce-history-1:"
+const checksum_size = 8
+
+pub fn History.to_text(self) -> Text {
+  body = header + codec.base64_with(bytes.encode(self), codec.base64_standard) + ":"
+  body + checksum(body)
+}
+
+// Returns none unless the text is one that `to_text` could have written, apart from white space
+// around it. One that's cut short doesn't have its second colon in the right place.
+pub fn History.from_text(text: [u8]) -> History? {
+  line = unicode.trim(try text.utf8()).bytes
+  body = try line.slice(0, line.size - checksum_size)
+  if line[body.size..] != checksum(body).bytes { return none }
+
+  encoded = try (try body.strip_prefix(header)).strip_suffix(":")
+  bytes.try_decode<History>(try codec.from_base64_exact(encoded, codec.base64_standard))
+}
+
+// A CRC changes whenever one byte does, which most hashes only make likely.
+fn checksum(body: [u8]) -> Text { codec.hex(crc.crc32(0, body).be_bytes()) }
