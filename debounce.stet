@@ -37,6 +37,15 @@ TimeWentBack is Shown {
   fn text(self) -> Text { "a sample dated {@given} came after one dated {@latest}" }
 }
 
+// The text that was given to `resume` is damaged, or isn't a history that this version can read.
+pub data BadText {}
+
+BadText is Shown {
+  fn text(self) -> Text {
+    "the text isn't a whole saved history that this version can read"
+  }
+}
+
 pub type Debouncer {
   contacts: List<Contact>,
   watches: List<PairWatch>,
@@ -97,6 +106,42 @@ pub fn Debouncer.new(inputs: [Input], now: Duration, word: u64, pairs: [Pair] = 
   contacts = inputs.map(input => Contact.new(input, input.reads_on(word)))
   next_deadline = earliest_deadline(contacts, watches)
   Debouncer { contacts, watches, now, word, next_deadline }
+}
+
+// Starts from a text that `save` returned, and a first sample. Returns the debouncer, and the
+// events that resuming causes. The settings and the clock needn't be those of the run that was
+// saved.
+pub fn Debouncer.resume(
+  text: [u8],
+  inputs: [Input],
+  now: Duration,
+  word: u64,
+  pairs: [Pair] = [],
+) -> (Debouncer, List<Event>) fails SetupError | BadText {
+  // Bad settings are reported ahead of bad text.
+  _ = Debouncer.new(inputs, now, word, pairs)
+  history = History.from_text(text) else fail BadText {}
+
+  var debouncer = Debouncer.restore(history, inputs, now, word, pairs)
+  events = debouncer.update(now, word) catch TimeWentBack(_) { never }
+  (debouncer, events)
+}
+
+// Returns a debouncer that's at rest at the saved levels, and is about to be given the first word.
+fn Debouncer.restore(
+  history: History,
+  inputs: [Input],
+  now: Duration,
+  word: u64,
+  pairs: [Pair],
+) -> Debouncer fails SetupError {
+  fresh = Debouncer.new(inputs, now, history.saved_word(inputs, word), pairs)
+  contacts = fresh.contacts.map(contact => {
+    saved = history.input(contact.input.bit) else return contact
+    Contact.restore(contact.input, saved, contact.input.reads_on(word))
+  })
+
+  Debouncer { ..fresh, contacts, next_deadline: earliest_deadline(contacts, fresh.watches) }
 }
 
 // Takes a sample, and returns what has been confirmed since the last one, in that order. The last

@@ -56,6 +56,8 @@ pub type Contact {
   // The first flicker of the bounce that the wait learns from. It's that of the latest burst,
   // unless `integrate` has joined that burst to earlier ones. It isn't read before the first burst.
   pub readonly bounce_started_at: Duration = 0s,
+  // Whether the next burst to end began before this run did, so that its length isn't known.
+  has_missed_start: Bool = false,
   last_burst: Burst? = none,
   changes: Int = 0,
   glitches: Int = 0,
@@ -127,6 +129,22 @@ pub fn Contact.new(input: Input, is_on: Bool) -> Contact {
     is_on,
     aim: input.starting_wait(),
     wear: Wear.new(input.baseline),
+  }
+}
+
+// Returns a contact at rest at its saved level. Give it its first reading next, by `update`.
+pub fn Contact.restore(input: Input, saved: SavedInput, first_reading: Bool) -> Contact {
+  require input.has_valid_waits(), input.max_burst >= 0s
+
+  Contact {
+    input,
+    reads_on: saved.is_on,
+    is_on: saved.is_on,
+    aim: learning.after_restart(input, saved.aim),
+    has_missed_start: first_reading != saved.is_on,
+    changes: saved.changes,
+    glitches: saved.glitches,
+    wear: saved.wear.with_baseline(input.baseline),
   }
 }
 
@@ -297,15 +315,15 @@ fn Contact.end_burst(edit self, burst: Burst, ended_at: Duration) -> List<Event>
 
   // The wait learns from the whole bounce, but wear doesn't, since that may be a run of spikes.
   whole_bounce = burst.last_flicker - @bounce_started_at
-  if burst.is_glitch() {
-    @glitches = one_more(@glitches)
-    @aim = learning.after_glitch(@input, @aim, whole_bounce)
+  if burst.is_glitch() { @glitches = one_more(@glitches) } else { @changes = one_more(@changes) }
+  if burst.is_glitch() or @has_missed_start {
+    @aim = learning.after_partial_bounce(@input, @aim, whole_bounce)
   } else {
-    @changes = one_more(@changes)
     @aim = learning.after_change(@input, @aim, whole_bounce)
     if @judge_wear(burst.length(), ended_at) is some(event) { events.push(event) }
   }
 
+  @has_missed_start = false
   events
 }
 

@@ -6,7 +6,7 @@ import codec
 import crc
 import unicode
 import ./event { Fault }
-import ./settings { Bit }
+import ./settings { Bit, Input }
 import ./wear { Wear }
 
 pub data SavedInput {
@@ -24,6 +24,22 @@ pub data SavedInput {
 pub data History { inputs: List<SavedInput>, faults: List<Fault> }
 
 History is Bytes
+
+pub fn History.input(self, bit: Bit) -> SavedInput? {
+  @inputs.first_where(saved => saved.bit == bit)
+}
+
+// Returns a word in which the saved inputs read as their saved levels, and the rest as in `word`.
+pub fn History.saved_word(self, inputs: [Input], word: u64) -> u64 {
+  var saved_word = word
+  for input in inputs {
+    if @input(input.bit) is some(saved) and saved.is_on != input.reads_on(word) {
+      saved_word ^= u64(1) << input.bit
+    }
+  }
+
+  saved_word
+}
 
 // A text is this header, the history in base64, a colon, and a checksum of all of those. Change the
 // header's number if a saved type changes, and go on reading the old one.

@@ -23,9 +23,9 @@ pub fn after_change(input: Input, aim: Duration, bounce: Duration) -> Duration {
   aim - (aim - target).micros().ceil_div(decay_parts) * 1us
 }
 
-// Returns the aim after a burst that ended where it began. A brief spike says nothing about how
-// long the contact bounces, so it never shortens the wait.
-pub fn after_glitch(input: Input, aim: Duration, length: Duration) -> Duration {
+// Returns the aim after a burst that ended where it began, or whose start wasn't seen. The contact
+// may bounce for far longer than either, so they never shorten the wait.
+pub fn after_partial_bounce(input: Input, aim: Duration, length: Duration) -> Duration {
   max(aim, aim_for(input, length))
 }
 
@@ -34,6 +34,11 @@ pub fn after_glitch(input: Input, aim: Duration, length: Duration) -> Duration {
 // a clean change, and the wait would never grow to cover them.
 pub fn after_pause(input: Input, aim: Duration, pause: Duration) -> Duration {
   if pause < input.max_wait { max(aim, aim_for(input, pause)) } else { aim }
+}
+
+// Returns a saved aim, brought within limits that may have changed since.
+pub fn after_restart(input: Input, aim: Duration) -> Duration {
+  max(input.min_wait, min(aim, input.max_wait * safety_factor))
 }
 
 // Returns whether a burst that starts after a pause is learned as part of the bounce before it. The

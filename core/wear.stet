@@ -32,6 +32,14 @@ pub fn Wear.new(baseline: BounceTimes) -> Wear {
   }
 }
 
+// Returns saved wear, with any baselines that are given in place of its own.
+pub fn Wear.with_baseline(self, given: BounceTimes) -> Wear {
+  Wear {
+    turning_on: Trend { ..@turning_on, baseline: given.turning_on else @turning_on.baseline },
+    turning_off: Trend { ..@turning_off, baseline: given.turning_off else @turning_off.baseline },
+  }
+}
+
 // Records how long the contact bounced on its way to a level.
 pub fn Wear.record(edit self, input: Input, is_on: Bool, bounce: Duration) {
   edit trend = if is_on { @turning_on } else { @turning_off }

@@ -1,7 +1,34 @@
-import debounce { Bit, Debouncer, Edge, Event, Input, Status }
+import debounce { Bit, Debouncer, Edge, Event, Input, Pair, Status }
 
 // Returns a debouncer for one input, whose bit is 0 at time 0.
 pub fn watching(input: Input) -> Debouncer { Debouncer.new([input], 0s, 0) }
+
+// Saves a debouncer, and resumes from that text at time 0.
+pub fn restart(
+  edit debouncer: Debouncer,
+  inputs: [Input],
+  word: u64,
+  pairs: [Pair] = [],
+) -> List<Event> {
+  (resumed, events) = Debouncer.resume(debouncer.save(), inputs, 0s, word, pairs)
+  debouncer = resumed
+  events
+}
+
+// Presses bit 0 at each whole second from 1s to 10s, flickering at some offsets from it, and
+// releases it cleanly 500ms later. The last sample is at 11s.
+pub fn press_ten_times(edit debouncer: Debouncer, offsets: [Duration]) -> List<Event> {
+  var flickers = List<Duration>()
+  for second in 1..=10 {
+    flickers.extend(offsets.map(offset => second * 1s + offset))
+    flickers.push(second * 1s + 500ms)
+  }
+
+  flip(edit debouncer, flickers, until: 11s)
+}
+
+pub const healthy_press: List<Duration> = [0s, 500us, 1ms]
+pub const worn_press: List<Duration> = [0s, 1ms, 2ms, 3ms, 4ms, 5ms, 6ms]
 
 // Passes in samples, each a time in milliseconds and a word, and returns all of their events.
 pub fn feed(edit debouncer: Debouncer, samples: [(Int, u64)]) -> List<Event> {
