@@ -123,8 +123,9 @@ pub fn Debouncer.resume(
   history = History.from_text(text) else fail BadText {}
 
   var debouncer = Debouncer.restore(history, inputs, now, word, pairs)
+  clears = history.clears(debouncer.faults(), now)
   events = debouncer.update(now, word) catch TimeWentBack(_) { never }
-  (debouncer, events)
+  (debouncer, clears + events)
 }
 
 // Returns a debouncer that's at rest at the saved levels, and is about to be given the first word.
@@ -141,7 +142,11 @@ fn Debouncer.restore(
     Contact.restore(contact.input, saved, contact.input.reads_on(word))
   })
 
-  Debouncer { ..fresh, contacts, next_deadline: earliest_deadline(contacts, fresh.watches) }
+  watches = fresh.watches.map(watch => {
+    if history.faults.has(watch.fault()) { watch.with_saved_flag() } else { watch }
+  })
+
+  Debouncer { ..fresh, contacts, watches, next_deadline: earliest_deadline(contacts, watches) }
 }
 
 // Takes a sample, and returns what has been confirmed since the last one, in that order. The last

@@ -5,7 +5,7 @@ import bytes { Bytes }
 import codec
 import crc
 import unicode
-import ./event { Fault }
+import ./event { Event, Fault }
 import ./settings { Bit, Input }
 import ./wear { Wear }
 
@@ -39,6 +39,16 @@ pub fn History.saved_word(self, inputs: [Input], word: u64) -> u64 {
   }
 
   saved_word
+}
+
+// Returns a clear for each saved fault that isn't kept, in the order that they were listed.
+pub fn History.clears(self, kept: [Fault], now: Duration) -> List<Event> {
+  var events = List<Event>()
+  for fault in @faults {
+    if not kept.has(fault) { events.push(:cleared(fault, now)) }
+  }
+
+  events
 }
 
 // A text is this header, the history in base64, a colon, and a checksum of all of those. Change the

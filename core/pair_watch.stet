@@ -12,6 +12,8 @@ pub type PairWatch {
   // When the latest disagreement began, and when the contacts last came to agree.
   pub readonly parted_at: Duration,
   pub readonly met_at: Duration,
+  // Whether the latest disagreement was flagged in an earlier run, and so has served its timeout.
+  pub readonly is_carried_over: Bool = false,
 }
   claim @pair.timeout > 0s
 
@@ -36,6 +38,15 @@ pub fn PairWatch.new(
 
   is_agreeing = pair.agrees(first_is_on, second_is_on)
   PairWatch { pair, is_agreeing, parted_at: now, met_at: now }
+}
+
+// Returns this new watch for a pair that an earlier run had flagged. It stays so if it disagrees.
+pub fn PairWatch.with_saved_flag(self) -> PairWatch {
+  if @is_agreeing {
+    self
+  } else {
+    PairWatch { ..self, is_flagged: true, is_carried_over: true }
+  }
 }
 
 // Takes the edges that a sample gave each contact, and returns the pair's own events.
@@ -93,7 +104,7 @@ pub fn PairWatch.updated(
 
 // Returns when the pair will be flagged, if neither contact moves.
 pub fn PairWatch.deadline(self) -> Duration? {
-  if @is_timing() { deadline_after(@parted_at, @pair.timeout) } else { none }
+  if @is_timing() { deadline_after(@parted_at, @allowance()) } else { none }
 }
 
 pub fn PairWatch.fault(self) -> Fault { :disagreeing(@pair.first, @pair.second) }
@@ -103,6 +114,11 @@ pub spec fn PairWatch.has_fault(self, fault: Fault) -> Bool { @is_flagged and fa
 pub spec fn PairWatch.source(self) -> Source { :pair(@pair.first, @pair.second) }
 
 fn PairWatch.is_timing(self) -> Bool { not @is_agreeing and not @is_flagged }
+
+// Returns how long the latest disagreement may go on from `parted_at` before it's flagged.
+fn PairWatch.allowance(self) -> Duration {
+  if @is_carried_over { 0s } else { @pair.timeout }
+}
 
 // Takes account of one contact having moved without the other.
 fn PairWatch.move_one(edit self, at: Duration, edit events: List<Event>) {
@@ -115,14 +131,15 @@ fn PairWatch.move_one(edit self, at: Duration, edit events: List<Event>) {
   } else if at > @met_at {
     // If they agreed for no time at all, the old disagreement goes on.
     @parted_at = at
+    @is_carried_over = false
   }
 }
 
 fn PairWatch.flag_if_overdue(edit self, now: Duration, edit events: List<Event>) {
-  if @is_timing() and now - @parted_at >= @pair.timeout {
+  if @is_timing() and now - @parted_at >= @allowance() {
     @is_flagged = true
 
     // A flag that was cleared by an agreement of no length comes back at that instant.
-    events.push(:flagged(@fault(), max(@parted_at + @pair.timeout, @met_at)))
+    events.push(:flagged(@fault(), max(@parted_at + @allowance(), @met_at)))
   }
 }
