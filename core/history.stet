@@ -19,11 +19,45 @@ pub data SavedInput {
   wear: Wear,
 }
 
+// A burst lasts a microsecond or more, so no run adds more than 2^61 to a count. One that starts
+// below this can't overflow, and a real one takes over 100,000 years to get here.
+const count_limit = 1 << 62
+
+fn SavedInput.is_possible(self) -> Bool {
+  @aim > 0s and 0 <= @changes < count_limit and 0 <= @glitches < count_limit and @wear.is_possible()
+}
+
 // The faults are in the order that they were listed. They're all that's kept of pairs, since
 // whether a pair agrees follows from its inputs' levels, and its timer starts again.
 pub data History { inputs: List<SavedInput>, faults: List<Fault> }
 
 History is Bytes
+
+// Returns whether a run could have saved this. A checksum only rules out accidents.
+fn History.is_possible(self) -> Bool {
+  are_distinct(@inputs.map(saved => saved.bit))
+    and are_distinct(@faults)
+    and @inputs.all(saved => {
+      saved.is_possible() and saved.wear.is_worn() == @faults.has(:worn(saved.bit))
+    })
+    and @faults.all(fault => @could_have(fault))
+}
+
+fn History.could_have(self, fault: Fault) -> Bool {
+  match fault {
+    :worn(bit) | :chattering(bit) => @input(bit) is not none
+    :disagreeing(first, second) =>
+      first != second and @input(first) is not none and @input(second) is not none
+  }
+}
+
+fn are_distinct<T: Equal>(items: [T]) -> Bool {
+  for index, item in items {
+    if items[..index].has(item) { return false }
+  }
+
+  true
+}
 
 pub fn History.input(self, bit: Bit) -> SavedInput? {
   @inputs.first_where(saved => saved.bit == bit)
@@ -69,7 +103,9 @@ pub fn History.from_text(text: [u8]) -> History? {
   if line[body.size..] != checksum(body).bytes { return none }
 
   encoded = try (try body.strip_prefix(header)).strip_suffix(":")
-  bytes.try_decode<History>(try codec.from_base64_exact(encoded, codec.base64_standard))
+  history =
+    try bytes.try_decode<History>(try codec.from_base64_exact(encoded, codec.base64_standard))
+  if history.is_possible() { history } else { none }
 }
 
 // A CRC changes whenever one byte does, which most hashes only make likely.

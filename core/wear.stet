@@ -56,6 +56,15 @@ pub fn Wear.recent(self) -> BounceTimes {
   BounceTimes { turning_on: @turning_on.recent, turning_off: @turning_off.recent }
 }
 
+// Returns whether recording bounces could have led to this, which a text may only pretend.
+pub fn Wear.is_possible(self) -> Bool { @turning_on.is_possible() and @turning_off.is_possible() }
+
+fn Trend.is_possible(self) -> Bool {
+  if @lengths.any(length => length < 0s) or (@baseline else 0s) < 0s { return false }
+  recent = @recent else return not @is_worn
+  recent == median(@lengths) and @baseline is not none
+}
+
 fn Trend.record(edit self, input: Input, bounce: Duration) {
   @lengths[@next_slot] = bounce
   @next_slot = (@next_slot + 1) % window

@@ -1,6 +1,6 @@
 // What faults and failures say when they're printed.
 
-import debounce { Fault, SetupError, TimeWentBack }
+import debounce { BadText, Fault, SetupError, TimeWentBack }
 
 test "a fault names its inputs" {
   faults: List<Fault> = [:worn(1), :chattering(2), :disagreeing(3, 4)]
@@ -28,4 +28,8 @@ test "a failure says what to change" {
 test "a sample from the past is told both times" {
   error = TimeWentBack { latest: 2s, given: 1s }
   expect "{error}" == "a sample dated 1s came after one dated 2s"
+}
+
+test "bad text is told apart from bad settings" {
+  expect "{BadText {}}" == "the text isn't a whole saved history that this version can read"
 }
