@@ -5,7 +5,7 @@ import debounce {
   BounceTimes, Burst, Debouncer, Edge, Event, Fault, Input, Method, Pair, Relation, Status,
 }
 import random
-import ./helpers { status_of }
+import ./helpers { restart, status_of }
 
 data ModelInput {
   input: Input,
@@ -18,7 +18,10 @@ data ModelInput {
   since_rest: List<Int> = [],
   last_flicker: Int? = none,
   last_burst: Burst? = none,
+  changes: Int = 0,
   glitches: Int = 0,
+  // Whether the burst that's under way began with a restart.
+  is_from_restart: Bool = false,
   // These are for off, and then for on. Each counts up on a burst's ticks at its own level, and
   // down on those at the other.
   counters: [Int; 2] = [0, 0],
@@ -78,15 +81,15 @@ fn ModelInput.finish(edit self, tick: Int, edit events: List<Event>) {
   learned_from = if @input.method is :integrate { @since_rest } else { @flickers }
   target = @target(learned_from[learned_from.size - 1] - learned_from[0])
   @aim = max(@aim, target)
-  if @flickers.size % 2 == 1 {
+  if @flickers.size % 2 == 1 { @changes += 1 } else { @glitches += 1 }
+  if @flickers.size % 2 == 1 and not @is_from_restart {
     @aim = (7 * @aim + target) / 8
     was_worn = @is_worn.has(true)
     @add_bounce(bounce)
     announce(:worn(@input.bit), was_worn, @is_worn.has(true), tick, edit events)
-  } else {
-    @glitches += 1
   }
 
+  @is_from_restart = false
   started_at = @flickers[0] * 1us
   @last_burst = Burst {
     started_at,
@@ -111,8 +114,7 @@ fn ModelInput.add_bounce(edit self, bounce: Int) {
   history = @bounces[way]
   if history.size < 15 { return }
 
-  given = if @level { @input.baseline.turning_on } else { @input.baseline.turning_off }
-  baseline = given?.micros() else history.first_items(15).sorted()[7]
+  baseline = @baselines[way]?.micros() else history.first_items(15).sorted()[7]
   recent = history.last_items(15).sorted()[7]
   limit = baseline * @input.wear_factor + @input.wear_margin.micros()
   if recent > limit { @is_worn[way] = true }
@@ -127,7 +129,7 @@ fn ModelInput.status(self) -> Status {
     is_bouncing: @flickers.size > 0,
     wait: @wait() * 1us,
     last_burst: @last_burst,
-    changes: @bounces[0].size + @bounces[1].size,
+    changes: @changes,
     glitches: @glitches,
     recent_bounce: BounceTimes { turning_off: @recent[0], turning_on: @recent[1] },
     baseline: BounceTimes { turning_off: @baselines[0], turning_on: @baselines[1] },
@@ -176,6 +178,50 @@ fn Model.new(recording: Recording) -> Model {
   })
 
   Model { inputs, pairs: recording.pairs.map(pair => ModelPair { pair }) }
+}
+
+// Starts the next recording from what this one left, and reads its first word. `faults` is as the
+// old run listed them.
+fn Model.restart(edit self, recording: Recording, faults: [Fault]) -> List<Event> {
+  var next = Model.new(recording), kept = Set<Fault>()
+  for edit fresh in next.inputs {
+    saved = @inputs.first_where(each => each.input.bit == fresh.input.bit) else continue
+    fresh = ModelInput {
+      input: fresh.input,
+      raw: saved.level,
+      level: saved.level,
+      aim: saved.aim.clamp(fresh.input.min_wait.micros(), 2 * fresh.input.max_wait.micros()),
+      changes: saved.changes,
+      glitches: saved.glitches,
+      is_from_restart: fresh.raw != saved.level,
+      bounces: saved.bounces,
+      baselines: [
+        fresh.baselines[0] else saved.baselines[0],
+        fresh.baselines[1] else saved.baselines[1],
+      ],
+      recent: saved.recent,
+      is_worn: saved.is_worn,
+    }
+
+    kept.add(:worn(saved.input.bit))
+  }
+
+  for edit pair in next.pairs {
+    fault = Fault.disagreeing(pair.pair.first, pair.pair.second)
+    if faults.has(fault) and pair.is_apart(next.inputs) {
+      pair = ModelPair {
+        pair: pair.pair,
+        ticks_apart: pair.pair.timeout.micros(),
+        is_flagged: true,
+      }
+
+      kept.add(fault)
+    }
+  }
+
+  self = next
+  clears = faults.filter(fault => not kept.has(fault)).map(fault => Event.cleared(fault, 0s))
+  clears + @in_order(@update(Sample { tick: 0, word: recording.first_word }))
 }
 
 // Lets a tick pass if the sample is from the next one, and then reads its word. Pairs are judged at
@@ -309,6 +355,88 @@ test "each sample gives the model's events, statuses and faults, however often t
       // A caller that keeps to the deadlines hears of everything at once.
       expect caller.sampling is :changes_only or caller.unheard == []
     }
+  }
+}
+
+// Returns part of a recording, with most of its inputs and pairs, listed in any order.
+fn random_run(edit rng: random.Rng) -> Recording {
+  var run = random_recording(rng.below(1 << 32))
+  run.samples.truncate(rng.below([2, 20, 1000, 1000][rng.below(4)]))
+  run.inputs = run.inputs.filter(_ => rng.chance(0.93))
+  bits = run.inputs.map(input => input.bit)
+  run.pairs =
+    run.pairs.filter(pair => bits.has(pair.first) and bits.has(pair.second) and rng.chance(0.9))
+  rng.shuffle(edit run.inputs)
+  rng.shuffle(edit run.pairs)
+  run
+}
+
+test "restarts at any moment, with any new settings, give the model's events, statuses and faults" {
+  set_time_limit(120s)
+  var rng = random.new(each(0..60)), faults = Set<Fault>()
+  var debouncer = Debouncer.new([], 0s, 0), model = Model { inputs: [], pairs: [] }
+  for _ in 0..16 {
+    run = random_run(edit rng)
+    expected = model.restart(run, debouncer.faults())
+    expect restart(edit debouncer, run.inputs, run.first_word, run.pairs) == expected
+    follow_faults(edit faults, expected)
+    expect_state(debouncer, model, faults)
+    for sample in run.samples {
+      events = model.update(sample)
+      expect debouncer.update(sample.tick * 1us, sample.word) == model.in_order(events)
+      follow_faults(edit faults, events)
+      expect_state(debouncer, model, faults)
+    }
+  }
+}
+
+// Passes in a recording's samples, on a clock that starts at some time, and returns their events.
+fn play(edit debouncer: Debouncer, samples: [Sample], start: Duration) -> List<Event> {
+  var events = List<Event>()
+  for sample in samples {
+    events.append(debouncer.update(start + sample.tick * 1us, sample.word))
+  }
+
+  events
+}
+
+fn shifted(event: Event, shift: Duration) -> Event {
+  match event {
+    :edge(edge) => :edge(Edge {
+      ..edge,
+      started_at: edge.started_at + shift,
+      confirmed_at: edge.confirmed_at + shift,
+    })
+    :flagged(fault, at) => :flagged(fault, at + shift)
+    :cleared(fault, at) => :cleared(fault, at + shift)
+  }
+}
+
+test "quiet restarts change no later event" {
+  set_time_limit(120s)
+  Recording { inputs, pairs, first_word, samples } = random_recording(each(0..recording_count))
+  stillness = (inputs.map(input => input.max_wait).max() else 0s) + 1us
+  var unbroken = Debouncer.new(inputs, 0s, first_word, pairs), restarted = copy unbroken
+  var now = 0s, shift = 0s
+  for index, spell in samples.chunks(40) {
+    // Each spell of noise starts at the very instant of the restart before it.
+    start = now - spell[0].tick * 1us
+    last = spell[spell.size - 1]
+    var events = play(edit unbroken, spell, start)
+    now = start + last.tick * 1us + stillness
+    events.append(unbroken.update(now, last.word))
+    while unbroken.next_deadline is some(deadline) {
+      now = deadline
+      events.append(unbroken.update(now, last.word))
+    }
+
+    expect play(edit restarted, spell, start + shift) + restarted.update(now + shift, last.word)
+      == events.map(event => shifted(event, shift))
+
+    shift = [0s, -5s, 24h, Duration.from_ms(Int.min_value()) - now][index % 4]
+    (resumed, caused) = Debouncer.resume(restarted.save(), inputs, now + shift, last.word, pairs)
+    expect caused == [] and resumed.faults() == unbroken.faults()
+    restarted = resumed
   }
 }
 
