@@ -136,10 +136,13 @@ fn Debouncer.restore(
   word: u64,
   pairs: [Pair],
 ) -> Debouncer fails SetupError {
+  proved require settings.are_valid_inputs(inputs)
+  claim if succeeds { result.now == now }
+
   fresh = Debouncer.new(inputs, now, history.saved_word(inputs, word), pairs)
-  contacts = fresh.contacts.map(contact => {
-    saved = history.input(contact.input.bit) else return contact
-    Contact.restore(contact.input, saved, contact.input.reads_on(word))
+  contacts = inputs.map(input => {
+    saved = history.input(input.bit) else return Contact.new(input, input.reads_on(word))
+    Contact.restore(input, saved, input.reads_on(word))
   })
 
   watches = fresh.watches.map(watch => {

@@ -6,7 +6,7 @@ import codec
 import crc
 import unicode
 import ./event { Event, Fault }
-import ./settings { Bit, Input }
+import ./settings { Bit, Input, are_valid_inputs }
 import ./wear { Wear }
 
 pub data SavedInput {
@@ -63,10 +63,22 @@ pub fn History.input(self, bit: Bit) -> SavedInput? {
   @inputs.first_where(saved => saved.bit == bit)
 }
 
+// The level that an input starts from, in a run that resumes with a first word.
+pub spec fn History.level(self, input: Input, word: u64) -> Bool {
+  @input(input.bit)?.is_on else input.reads_on(word)
+}
+
 // Returns a word in which the saved inputs read as their saved levels, and the rest as in `word`.
 pub fn History.saved_word(self, inputs: [Input], word: u64) -> u64 {
+  proved require are_valid_inputs(inputs)
+  claim every input in inputs { input.reads_on(result) == @level(input, word) }
+
   var saved_word = word
-  for input in inputs {
+  for index, input in inputs {
+    invariant every at, other in inputs {
+      other.reads_on(saved_word) == if at < index { @level(other, word) } else { other.reads_on(word) }
+    }
+
     if @input(input.bit) is some(saved) and saved.is_on != input.reads_on(word) {
       saved_word ^= u64(1) << input.bit
     }

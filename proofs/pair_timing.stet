@@ -145,6 +145,7 @@ spec fn stays_at(was_on: Bool, events: [Event], from: Duration, is_on: Bool) -> 
 // What a watch's fields mean, where `now` is the time of its latest sample.
 spec fn History.is_timed_by(self, watch: PairWatch, now: Duration) -> Bool {
   watch.pair == @pair
+    and not watch.is_carried_over
     and @start.at <= watch.parted_at
     and watch.is_valid_at(now)
     and (watch.parted_at <= watch.met_at or not watch.is_agreeing)
