@@ -76,7 +76,8 @@ pub fn History.saved_word(self, inputs: [Input], word: u64) -> u64 {
   var saved_word = word
   for index, input in inputs {
     invariant every at, other in inputs {
-      other.reads_on(saved_word) == if at < index { @level(other, word) } else { other.reads_on(word) }
+      other.reads_on(saved_word)
+        == if at < index { @level(other, word) } else { other.reads_on(word) }
     }
 
     if @input(input.bit) is some(saved) and saved.is_on != input.reads_on(word) {
@@ -103,22 +104,52 @@ const header = "debounce-history-1:"
 const checksum_size = 8
 
 pub fn History.to_text(self) -> Text {
-  body = header + codec.base64_with(bytes.encode(self), codec.base64_standard) + ":"
-  body + checksum(body)
+  claim History.from_text(result) == if @is_possible() { some(self) } else { none }
+
+  wrap(bytes.encode(self))
 }
 
-// Returns none unless the text is one that `to_text` could have written, apart from white space
-// around it. One that's cut short doesn't have its second colon in the right place.
+// Returns none unless the text is a history that could have been saved.
 pub fn History.from_text(text: [u8]) -> History? {
+  claim if result is some(history) { history.is_possible() }
+
+  history = try bytes.try_decode<History>(try unwrap(text))
+  if history.is_possible() { history } else { none }
+}
+
+fn wrap(contents: [u8]) -> Text {
+  claim unwrap(result) == contents
+
+  encoded = codec.base64_with(contents, codec.base64_standard)
+  body = header + encoded + ":"
+  text = body + checksum(body)
+  prove text.bytes[0] == 'd' and text.bytes[text.size - 1] is '0'..='9' | 'a'..='f'
+  prove text.bytes.utf8() == text
+  prove unicode.trim(text) == text
+  prove text.bytes[..text.size - checksum_size] == body.bytes
+  prove text.bytes[body.size..] == checksum(body).bytes
+  prove body.bytes.strip_prefix(header) == (encoded + ":").bytes
+  prove (encoded + ":").bytes.strip_suffix(":") == encoded.bytes
+  text
+}
+
+// Returns none unless the text is just as `wrap` writes it, apart from white space around it. One
+// that's cut short doesn't have its second colon in the right place.
+fn unwrap(text: [u8]) -> List<u8>? {
   line = unicode.trim(try text.utf8()).bytes
   body = try line.slice(0, line.size - checksum_size)
   if line[body.size..] != checksum(body).bytes { return none }
 
   encoded = try (try body.strip_prefix(header)).strip_suffix(":")
-  history =
-    try bytes.try_decode<History>(try codec.from_base64_exact(encoded, codec.base64_standard))
-  if history.is_possible() { history } else { none }
+  codec.from_base64_exact(encoded, codec.base64_standard)
 }
 
 // A CRC changes whenever one byte does, which most hashes only make likely.
-fn checksum(body: [u8]) -> Text { codec.hex(crc.crc32(0, body).be_bytes()) }
+fn checksum(body: [u8]) -> Text {
+  claim result.size == checksum_size
+    and every digit in result.bytes { digit is '0'..='9' | 'a'..='f' }
+
+  sum = crc.crc32(0, body).be_bytes()
+  proof codec.hex_digits_match_bytes(sum)
+  codec.hex(sum)
+}
