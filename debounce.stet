@@ -11,8 +11,9 @@ part proofs/faults
 import ./core/contact { Contact }
 import ./core/deadlines { earlier, is_due, is_no_later }
 import ./core/event {
-  Moves, Source, are_on_time, events_of, flag_after, is_about, is_in_order, merge, moves_in,
-  moves_of, other_sources_keep_flag, source_of,
+  Moves, Source, are_on_time, clears_keep_level, events_of, flag_after, flags_chain, is_about,
+  is_in_order, level_after, levels_chain, merge, moves_in, moves_of, other_sources_keep_flag,
+  source_of,
 }
 import ./core/history { History }
 import ./core/pair_watch { PairWatch }
@@ -118,13 +119,54 @@ pub fn Debouncer.resume(
   word: u64,
   pairs: [Pair] = [],
 ) -> (Debouncer, List<Event>) fails SetupError | BadText {
+  spec has_valid_settings = settings.are_valid_inputs(inputs)
+    and settings.are_valid_pairs(pairs)
+    and every pair in pairs {
+      settings.has_input(inputs, pair.first) and settings.has_input(inputs, pair.second)
+    }
+
+  claim (fails SetupError) == not has_valid_settings
+  claim succeeds == (has_valid_settings and History.from_text(text) is not none)
+
+  // The events lead from the saved faults and levels to the new ones.
+  claim if succeeds and History.from_text(text) is some(history) {
+    every fault: Fault {
+      flag_after(fault, history.faults.has(fault), result.1) == result.0.has_fault(fault)
+    }
+  }
+
+  claim if succeeds and History.from_text(text) is some(history) {
+    every input in inputs {
+      result.0.follows_edges(input.bit, history.level(input, word), result.1)
+    }
+  }
+
   // Bad settings are reported ahead of bad text.
   _ = Debouncer.new(inputs, now, word, pairs)
   history = History.from_text(text) else fail BadText {}
 
   var debouncer = Debouncer.restore(history, inputs, now, word, pairs)
   clears = history.clears(debouncer.faults(), now)
+  spec restored = debouncer
   events = debouncer.update(now, word) catch TimeWentBack(_) { never }
+  prove every fault: Fault {
+    flag_after(fault, history.faults.has(fault), clears + events) == debouncer.has_fault(fault)
+  } by {
+    flags_chain(fault, history.faults.has(fault), clears, events)
+  }
+
+  prove every input in inputs {
+    debouncer.follows_edges(input.bit, history.level(input, word), clears + events)
+  } by {
+    prove restored.level(input.bit) == history.level(input, word)
+    clears_keep_level(history.level(input, word), events_of(:input(input.bit), clears))
+    levels_chain(
+      history.level(input, word),
+      events_of(:input(input.bit), clears),
+      events_of(:input(input.bit), events),
+    )
+  }
+
   (debouncer, clears + events)
 }
 
@@ -136,8 +178,22 @@ fn Debouncer.restore(
   word: u64,
   pairs: [Pair],
 ) -> Debouncer fails SetupError {
-  proved require settings.are_valid_inputs(inputs)
+  proved require settings.are_valid_inputs(inputs), history.is_consistent()
+  claim succeeds
+    == (settings.are_valid_pairs(pairs) and every pair in pairs {
+      settings.has_input(inputs, pair.first) and settings.has_input(inputs, pair.second)
+    })
+
   claim if succeeds { result.now == now }
+  claim if succeeds {
+    every input in inputs { result.level(input.bit) == history.level(input, word) }
+  }
+
+  claim if succeeds {
+    every fault: Fault {
+      if result.has_fault(fault) { history.faults.has(fault) }
+    }
+  }
 
   fresh = Debouncer.new(inputs, now, history.saved_word(inputs, word), pairs)
   contacts = inputs.map(input => {
@@ -184,6 +240,13 @@ pub fn Debouncer.update(edit self, now: Duration, word: u64) -> List<Event> fail
   claim if succeeds {
     every fault: Fault {
       flag_after(fault, (old self).has_fault(fault), result) == @has_fault(fault)
+    }
+  }
+
+  // Each input's edges lead from its old level to its new one.
+  claim if succeeds {
+    every bit: Bit {
+      if (old self).level(bit) is some(was_on) { @follows_edges(bit, was_on, result) }
     }
   }
 
@@ -260,6 +323,11 @@ pub fn Debouncer.faults(self) -> List<Fault> {
 
 // Returns the whole history as one line of printable ASCII, for `resume` to start from.
 pub fn Debouncer.save(self) -> Text {
+  claim if History.from_text(result) is some(history) {
+    (every fault: Fault { history.faults.has(fault) == @has_fault(fault) })
+      and every bit: Bit { history.input(bit)?.is_on == @level(bit) }
+  }
+
   History { inputs: @contacts.map(contact => contact.save()), faults: @faults() }.to_text()
 }
 
@@ -267,6 +335,16 @@ pub fn Debouncer.save(self) -> Text {
 pub spec fn Debouncer.has_fault(self, fault: Fault) -> Bool {
   (any contact in @contacts { contact.has_fault(fault) })
     or (any watch in @watches { watch.has_fault(fault) })
+}
+
+// An input's reported level, or none if the bit isn't one.
+internal spec fn Debouncer.level(self, bit: Bit) -> Bool? {
+  @contacts.first_where(contact => contact.input.bit == bit)?.is_on
+}
+
+// Whether an input's edges among some events strictly alternate, from a level to its present one.
+internal spec fn Debouncer.follows_edges(self, bit: Bit, was_on: Bool, events: [Event]) -> Bool {
+  @level(bit) is some(is_on) and level_after(was_on, events_of(:input(bit), events)) == is_on
 }
 
 // These two let the laws about whole runs say what state a Debouncer is in.

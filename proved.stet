@@ -5,10 +5,11 @@ part proofs/fault_laws
 part proofs/learning_laws
 part proofs/pair_laws
 part proofs/pair_timing
+part proofs/restart_laws
 part proofs/whole_runs
 
 import ./core/contact { Contact }
-import ./core/event { Event, level_after }
+import ./core/event { Event, level_after, levels_chain }
 import ./core/settings { Input }
 
 pub data Reading { at: Duration, is_on: Bool }
@@ -38,12 +39,6 @@ pub fn edges_alternate(edit contact: Contact, start: Duration, readings: [Readin
   }
 
   events
-}
-
-proof fn levels_chain(was_on: Bool, first: [Event], second: [Event]) {
-  claim if level_after(was_on, first) is some(level) {
-    level_after(was_on, first + second) == level_after(level, second)
-  }
 }
 
 // An input at rest flickers any number of times, and neither level serves its shortest wait.

@@ -135,6 +135,10 @@ pub fn Contact.new(input: Input, is_on: Bool) -> Contact {
 // Returns a contact at rest at its saved level. Give it its first reading next, by `update`.
 pub fn Contact.restore(input: Input, saved: SavedInput, first_reading: Bool) -> Contact {
   require input.has_valid_waits(), input.max_burst >= 0s
+  claim result.input == input and result.is_on == saved.is_on and result.burst is none
+  claim every fault: Fault {
+    result.has_fault(fault) == (fault == :worn(input.bit) and saved.wear.is_worn())
+  }
 
   Contact {
     input,

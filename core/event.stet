@@ -106,6 +106,23 @@ pub proof fn other_sources_keep_flag(fault: Fault, was_flagged: Bool, events: [E
     == flag_after(fault, was_flagged, events_of(source_of(fault), events))
 }
 
+pub proof fn flags_chain(fault: Fault, was_flagged: Bool, first: [Event], second: [Event]) {
+  claim if flag_after(fault, was_flagged, first) is some(is_flagged) {
+    flag_after(fault, was_flagged, first + second) == flag_after(fault, is_flagged, second)
+  }
+}
+
+pub proof fn levels_chain(was_on: Bool, first: [Event], second: [Event]) {
+  claim if level_after(was_on, first) is some(level) {
+    level_after(was_on, first + second) == level_after(level, second)
+  }
+}
+
+pub proof fn clears_keep_level(was_on: Bool, events: [Event]) {
+  require every event in events { event is :cleared(_, _) }
+  claim level_after(was_on, events) == was_on
+}
+
 // The edges that one sample gives an input. There's at most one from a burst that ended at its
 // deadline, and then one from `eager` at the first flicker of the next.
 pub data Moves { at_deadline: Duration? = none, at_flicker: Bool = false }

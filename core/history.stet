@@ -5,7 +5,7 @@ import bytes { Bytes }
 import codec
 import crc
 import unicode
-import ./event { Event, Fault }
+import ./event { Event, Fault, flag_after }
 import ./settings { Bit, Input, are_valid_inputs }
 import ./wear { Wear }
 
@@ -35,12 +35,20 @@ History is Bytes
 
 // Returns whether a run could have saved this. A checksum only rules out accidents.
 fn History.is_possible(self) -> Bool {
+  claim if result { @is_consistent() }
+
   are_distinct(@inputs.map(saved => saved.bit))
     and are_distinct(@faults)
     and @inputs.all(saved => {
       saved.is_possible() and saved.wear.is_worn() == @faults.has(:worn(saved.bit))
     })
     and @faults.all(fault => @could_have(fault))
+}
+
+// The part of being possible that keeps flags and clears alternating.
+pub spec fn History.is_consistent(self) -> Bool {
+  (every index, fault in @faults { not @faults[..index].has(fault) })
+    and every saved in @inputs { saved.wear.is_worn() == @faults.has(:worn(saved.bit)) }
 }
 
 fn History.could_have(self, fault: Fault) -> Bool {
@@ -52,6 +60,8 @@ fn History.could_have(self, fault: Fault) -> Bool {
 }
 
 fn are_distinct<T: Equal>(items: [T]) -> Bool {
+  claim result == every index, item in items { not items[..index].has(item) }
+
   for index, item in items {
     if items[..index].has(item) { return false }
   }
@@ -90,8 +100,19 @@ pub fn History.saved_word(self, inputs: [Input], word: u64) -> u64 {
 
 // Returns a clear for each saved fault that isn't kept, in the order that they were listed.
 pub fn History.clears(self, kept: [Fault], now: Duration) -> List<Event> {
+  proved require @is_consistent()
+  claim every event in result { event is :cleared(_, at) and at == now }
+  claim every fault: Fault {
+    flag_after(fault, @faults.has(fault), result) == (@faults.has(fault) and kept.has(fault))
+  }
+
   var events = List<Event>()
-  for fault in @faults {
+  for index, fault in @faults {
+    invariant every other: Fault {
+      flag_after(other, @faults.has(other), events)
+        == (@faults.has(other) and (kept.has(other) or not @faults[..index].has(other)))
+    }
+
     if not kept.has(fault) { events.push(:cleared(fault, now)) }
   }
 
@@ -111,7 +132,7 @@ pub fn History.to_text(self) -> Text {
 
 // Returns none unless the text is a history that could have been saved.
 pub fn History.from_text(text: [u8]) -> History? {
-  claim if result is some(history) { history.is_possible() }
+  claim if result is some(history) { history.is_consistent() }
 
   history = try bytes.try_decode<History>(try unwrap(text))
   if history.is_possible() { history } else { none }

@@ -2,7 +2,7 @@
 
 part of proved
 
-import ../core/event { Fault, flag_after }
+import ../core/event { Fault, flag_after, flags_chain }
 import ../debounce { Debouncer, Pair, SetupError, TimeWentBack }
 
 pub data Sample { at: Duration, word: u64 }
@@ -26,17 +26,14 @@ pub fn faults_match_events(
     }
 
     more = debouncer.update(sample.at, sample.word)
-    proof flags_chain(events, more)
+    prove every fault: Fault {
+      flag_after(fault, false, events + more) == debouncer.has_fault(fault)
+    } by {
+      flags_chain(fault, false, events, more)
+    }
+
     events.extend(more)
   }
 
   (events, debouncer.faults())
-}
-
-proof fn flags_chain(first: [Event], second: [Event]) {
-  claim every fault: Fault {
-    if flag_after(fault, false, first) is some(is_flagged) {
-      flag_after(fault, false, first + second) == flag_after(fault, is_flagged, second)
-    }
-  }
 }

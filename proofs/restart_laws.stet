@@ -1,0 +1,94 @@
+// Laws about a program that's restarted any number of times, each from the text that it last saved.
+
+part of proved
+
+import ../core/settings { Bit }
+import ../debounce { BadText }
+
+// Each run has its own settings and its own clock.
+pub data Run { inputs: List<Input>, pairs: List<Pair>, first: Sample, samples: List<Sample> }
+
+// Each fault's flags and clears go on alternating, and lead to the faults that are listed at the
+// end.
+pub fn faults_alternate_across_restarts(edit debouncer: Debouncer, runs: [Run]) -> List<Event>
+    fails SetupError | BadText | TimeWentBack {
+  spec start = old debouncer
+  claim if succeeds { leads_to_faults(start, result, debouncer) }
+
+  var events = List<Event>()
+  for run in runs {
+    invariant leads_to_faults(start, events, debouncer)
+
+    (resumed, caused) =
+      Debouncer.resume(debouncer.save(), run.inputs, run.first.at, run.first.word, run.pairs)
+    proof faults_chain(start, events, debouncer, caused, resumed)
+    debouncer = resumed
+    events.extend(caused)
+    for sample in run.samples {
+      invariant leads_to_faults(start, events, debouncer)
+
+      spec before = debouncer
+      more = debouncer.update(sample.at, sample.word)
+      proof faults_chain(start, events, before, more, debouncer)
+      events.extend(more)
+    }
+  }
+
+  events
+}
+
+pub spec fn leads_to_faults(before: Debouncer, events: [Event], after: Debouncer) -> Bool {
+  every fault: Fault {
+    flag_after(fault, before.has_fault(fault), events) == after.has_fault(fault)
+  }
+}
+
+proof fn faults_chain(
+  start: Debouncer,
+  first: [Event],
+  middle: Debouncer,
+  second: [Event],
+  end: Debouncer,
+) {
+  require leads_to_faults(start, first, middle), leads_to_faults(middle, second, end)
+  claim every fault: Fault {
+    flag_after(fault, start.has_fault(fault), first + second) == end.has_fault(fault)
+  } by {
+    flags_chain(fault, start.has_fault(fault), first, second)
+  }
+}
+
+// While an input stays listed, its edges go on alternating, and lead to its level at the end.
+pub fn edges_alternate_across_restarts(
+  edit debouncer: Debouncer,
+  bit: Bit,
+  was_on: Bool,
+  runs: [Run],
+) -> List<Event> fails SetupError | BadText | TimeWentBack {
+  proved require debouncer.level(bit) == was_on
+  proved require every run in runs {
+    any input in run.inputs { input.bit == bit }
+  }
+
+  claim if succeeds { debouncer.follows_edges(bit, was_on, result) }
+
+  var events = List<Event>()
+  for run in runs {
+    invariant debouncer.follows_edges(bit, was_on, events)
+
+    (resumed, caused) =
+      Debouncer.resume(debouncer.save(), run.inputs, run.first.at, run.first.word, run.pairs)
+    proof levels_chain(was_on, events_of(:input(bit), events), events_of(:input(bit), caused))
+    debouncer = resumed
+    events.extend(caused)
+    for sample in run.samples {
+      invariant debouncer.follows_edges(bit, was_on, events)
+
+      more = debouncer.update(sample.at, sample.word)
+      proof levels_chain(was_on, events_of(:input(bit), events), events_of(:input(bit), more))
+      events.extend(more)
+    }
+  }
+
+  events
+}
