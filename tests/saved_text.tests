@@ -1,9 +1,9 @@
 // The text that a history is saved as.
 
-import debounce { BounceTimes, Input }
+import debounce { BounceTimes, Debouncer, Input, Pair }
 import ../core/history { History, SavedInput }
 import ../core/wear { Wear }
-import ./helpers { feed, operate, watching }
+import ./helpers { feed, operate, status_of, watching }
 
 test "a save holds each input's state, and the faults" {
   var button = watching(Input { bit: 0 })
@@ -54,4 +54,24 @@ test "a save of 64 inputs and 64 pairs is under 64KB, with every number at its l
   }
 
   expect history.to_text().size < 64_000
+}
+
+// Users have texts like this one on disk, so don't regenerate it.
+const version_1_text =
+  "debounce-history-1:gi6ejv6iBsRp+oJAg2etIsRj7BngLgAAAYJvUjiPhQsEV0S6dbXHXeAZcBfpD3AXcBdwF"
+    + "3AXcBdwF3AXcBdwF3AXcBdwF3AXcBdwFxnoAwEBhQsEV0S6dbXHXeAZ0AfpD9AH0AfQB9AH0AfQB9AH0AfQB9AH0"
+    + "AfQB9AH0AfQBxnQBwAAGB8ZqGEBAACCb1I4j4ULBFdEunW1x13g4E8AAAAAAAAAAAAAAAAAAADgAACFCwRXRLp1t"
+    + "cdd4OBPAAAAAAAAAAAAAAAAAAAA4AAAAGPBp7oAwXSiAcLM9QAB:74dd448c"
+
+test "a text that version 1 wrote still resumes" {
+  pair = Pair { first: 0, second: 1, should_be: :same, timeout: 100ms }
+  (panel, events) =
+    Debouncer.resume(version_1_text, [Input { bit: 0 }, Input { bit: 1 }], 0s, 1, [pair])
+  expect events == [:cleared(:chattering(1), 0s)]
+  expect panel.faults() == [:worn(0), :disagreeing(0, 1)]
+
+  status = status_of(panel)
+  expect status.is_on and status.wait == 12ms and status.changes == 31 and status.glitches == 0
+  expect status.recent_bounce == BounceTimes { turning_on: 6ms, turning_off: 2ms }
+  expect status.baseline == BounceTimes { turning_on: 1ms, turning_off: 2ms }
 }
