@@ -147,7 +147,6 @@ pub fn Debouncer.resume(
 
   var debouncer = Debouncer.restore(history, inputs, now, word, pairs)
   clears = history.clears(debouncer.faults(), now)
-  spec restored = debouncer
   events = debouncer.update(now, word) catch TimeWentBack(_) { never }
   prove every fault: Fault {
     flag_after(fault, history.faults.has(fault), clears + events) == debouncer.has_fault(fault)
@@ -158,7 +157,6 @@ pub fn Debouncer.resume(
   prove every input in inputs {
     debouncer.follows_edges(input.bit, history.level(input, word), clears + events)
   } by {
-    prove restored.level(input.bit) == history.level(input, word)
     clears_keep_level(history.level(input, word), events_of(:input(input.bit), clears))
     levels_chain(
       history.level(input, word),

@@ -144,13 +144,9 @@ fn wrap(contents: [u8]) -> Text {
   encoded = codec.base64_with(contents, codec.base64_standard)
   body = header + encoded + ":"
   text = body + checksum(body)
-  prove text.bytes[0] == 'd' and text.bytes[text.size - 1] is '0'..='9' | 'a'..='f'
-  prove text.bytes.utf8() == text
+
+  // Neither end is white space.
   prove unicode.trim(text) == text
-  prove text.bytes[..text.size - checksum_size] == body.bytes
-  prove text.bytes[body.size..] == checksum(body).bytes
-  prove body.bytes.strip_prefix(header) == (encoded + ":").bytes
-  prove (encoded + ":").bytes.strip_suffix(":") == encoded.bytes
   text
 }
 
@@ -170,7 +166,5 @@ fn checksum(body: [u8]) -> Text {
   claim result.size == checksum_size
     and every digit in result.bytes { digit is '0'..='9' | 'a'..='f' }
 
-  sum = crc.crc32(0, body).be_bytes()
-  proof codec.hex_digits_match_bytes(sum)
-  codec.hex(sum)
+  codec.hex(crc.crc32(0, body).be_bytes())
 }

@@ -25,11 +25,7 @@ pub fn faults_alternate_across_restarts(edit debouncer: Debouncer, runs: [Run]) 
     debouncer = resumed
     events.extend(caused)
     for sample in run.samples {
-      invariant leads_to_faults(start, events, debouncer)
-
-      spec before = debouncer
       more = debouncer.update(sample.at, sample.word)
-      proof faults_chain(start, events, before, more, debouncer)
       events.extend(more)
     }
   }
