@@ -128,6 +128,10 @@ pub fn Debouncer.resume(
   claim (fails SetupError) == not has_valid_settings
   claim succeeds == (has_valid_settings and History.from_text(text) is not none)
 
+  claim if succeeds {
+    every event in result.1 { event.confirmed_at() == now }
+  }
+
   // The events lead from the saved faults and levels to the new ones.
   claim if succeeds and History.from_text(text) is some(history) {
     every fault: Fault {

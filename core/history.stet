@@ -132,6 +132,7 @@ pub fn History.to_text(self) -> Text {
 
 // Returns none unless the text is a history that could have been saved.
 pub fn History.from_text(text: [u8]) -> History? {
+  claim never panics
   claim if result is some(history) { history.is_consistent() }
 
   history = try bytes.try_decode<History>(try unwrap(text))
