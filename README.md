@@ -34,10 +34,12 @@ out and a door contact that sticks. Build and run it with
 | Call | What it does |
 |-|-|
 | `Debouncer.new(inputs, now, word, pairs: [...])` | Starts from a first sample. Bad settings fail with a `SetupError`. |
+| `Debouncer.resume(text, inputs, now, word, pairs: [...])` | Starts from a saved history too, and returns the debouncer and any events that this causes. It fails with a `SetupError` or `BadText`. See [Restarts](#restarts). |
 | `update(now, word)` | Takes a sample, and returns the events since the last, in order of confirmation. It fails with `TimeWentBack` if `now` is earlier than the last sample's. |
 | `next_deadline` | The next time that anything can happen while the word stays the same, or none. |
 | `status(bit)` | An input's level, wait, last burst, counts of changes and glitches, and typical bounce. |
 | `faults()` | The faults that are flagged now. |
+| `save()` | The whole history, as one line of text. It changes nothing. |
 
 A time is a `Duration` from any origin, such as `Clock.monotonic() - started`. If yours comes from a
 counter that wraps, unwrap it first. Each word is taken to hold until the next, so you can either:
@@ -58,7 +60,7 @@ a *glitch*.
 | `method` | `:settle` | How a change is confirmed. See below. |
 | `is_active_low` | `false` | Whether a 0 means on. |
 | `min_wait`, `max_wait` | `2ms`, `25ms` | The wait's limits. Keep `max_wait` above the longest pause in a bounce, and below the shortest real press or release, less its bounce. For a fixed wait, make them equal. |
-| `first_wait` | `max_wait` | The wait to start from. |
+| `first_wait` | `max_wait` | The wait to start from, for an input with no saved history. |
 | `baseline` | learned | The contact's typical bounce each way when it was healthy. |
 | `wear_factor`, `wear_margin` | `2`, `2ms` | How far its bounce may grow. |
 | `max_burst` | `1s` | How long a burst may go on. Raise it with the waits for a slow input, such as a float switch. |
@@ -112,9 +114,60 @@ A pair's timer starts again when its contacts agree, unless they part at that sa
 `:eager` glitch is reported, so it counts as agreeing, and a stuck `:eager` contact on a spiky line
 may never be flagged. Use another method for a pair whose lines pick up spikes.
 
-Wear usually takes longer than a program runs. To carry on after a restart, save each status's `wait`
-and `baseline`, and pass them back as the input's `first_wait` and `baseline`. Recent bounces and flags
-aren't kept, so each run has to see 15 changes in one direction before it can flag wear.
+## Restarts
+Wear usually takes longer than a program runs. So store what `save` returns, and start the next run
+with `resume`. The new run's clock is unrelated to the old one's, and may be earlier.
+
+```stet
+import io
+import local/debounce { BadText, Debouncer, Event, Input }
+
+const history_file = "panel.history"
+
+fn start(inputs: [Input], now: Duration, word: u64) -> (Debouncer, List<Event>) {
+  saved = io.read(history_file) catch e {
+    if e.reason is not :missing { fail e }
+    return (Debouncer.new(inputs, now, word), [])
+  }
+
+  Debouncer.resume(saved, inputs, now, word) catch BadText(e) {
+    Log.line("starting without a history: {e}")
+    (Debouncer.new(inputs, now, word), [])
+  }
+}
+
+fn main() {
+  (resumed, caused) = start([Input { bit: 0 }], 0s, 1)
+  var panel = resumed
+  for event in caused + panel.update(1s, 1) { Console.print("{event}") }
+  io.save(history_file, panel.save())
+}
+```
+
+**Resuming from an older save can repeat or miss events,** since it knows nothing of what was
+reported after it. To make that rare, save after each call that returns any, and when you stop.
+
+The text is one line of printable ASCII, and is under 64KB for 64 inputs and 64 pairs. It starts with
+`debounce-history-1:`, which gives its format's version, and ends with a checksum. `resume` ignores
+white space around it, and fails with `BadText` if it's empty, is cut short, has a character changed
+or isn't a history that this version can read. Bad settings are checked first.
+
+- Inputs are matched by bit, and pairs by `first` and `second`. New ones start fresh, and those that
+  are no longer listed are dropped.
+- An input keeps its reported level, its wait's aim, its counts, its baselines, its recent bounces and
+  its wear. It has no last burst, and one that was under way is forgotten, uncounted.
+- The new settings apply. For a saved input, `first_wait` is ignored, and the aim is brought between
+  `min_wait` and twice `max_wait`. A `baseline` that you give replaces the saved one. Wear in each
+  direction is next judged at a change in that direction.
+- If the first word differs from a saved level, that's a flicker at the first sample's time, so `resume`
+  itself returns an `:eager` input's edge. That burst's true start wasn't seen, so it isn't measured for
+  wear, and can't shorten the wait.
+- A worn contact stays flagged, with no new event. So does a flagged pair whose saved levels still
+  disagree, even under a longer `timeout`. An unflagged pair that disagrees is timed from the first
+  sample.
+- Every other saved fault is cleared at the first sample: chatter, a pair that agrees under its new
+  `should_be`, and any fault of a dropped input or pair. Those clears come before any other event, in
+  the order that the old run's `faults()` listed them.
 
 ## What's proved
 - Each input's edges strictly alternate between on and off, over any number of samples.
@@ -122,7 +175,7 @@ aren't kept, so each run has to see 15 changes in one direction before it can fl
 - With `:settle` or `:integrate`, an edge is never dated before that input's previous edge was
   confirmed.
 - An `:integrate` burst is over by the first sample at which either level has won, and not before.
-- A wait never leaves its limits.
+- A wait never leaves its limits, whatever text it was resumed from.
 - After any flickers that are each less than `max_wait` apart, and then `max_wait` of stillness, an
   `:integrate` input's wait is `max_wait`, or at least twice the time from the first to the last.
 - An input reads as on just when its bit is 1, or 0 if it's active low.
@@ -130,8 +183,8 @@ aren't kept, so each run has to see 15 changes in one direction before it can fl
   extra samples that repeat its level don't change them.
 - A level that holds for `max_wait` has been reported by the next sample. Apart from `:eager`'s edge
   at a first flicker, no edge is confirmed sooner than a wait after its burst began.
-- After each sample, a pair is flagged just if its reported levels disagree, and have done for its
-  whole `timeout`. No flag is dated sooner than that.
+- After each sample of a run that began with `new`, a pair is flagged just if its reported levels
+  disagree, and have done for its whole `timeout`. No flag is dated sooner than that.
 - A pair's events depend only on its own settings and its two inputs. Other bits, other pairs and
   extra samples don't change them, even a sample at the instant of one of its edges.
 - Each fault's flags and clears strictly alternate, beginning with a flag. `faults()` lists once
@@ -145,16 +198,21 @@ aren't kept, so each run has to see 15 changes in one direction before it can fl
   `0 < min_wait <= first_wait <= max_wait`, a `wear_factor` of at least 1, and no negative time. Each
   pair needs two different inputs and a positive `timeout`, and no other pair may have the same
   `first` and `second`.
+- Over any number of restarts from the latest save, with any settings and clocks, an input's edges
+  strictly alternate while it stays listed, and so do each fault's flags and clears. That each save is
+  accepted is only tested.
+- `resume` fails with a `SetupError` for just the settings that `new` refuses, whatever the text. Its
+  events are all confirmed at the first sample's time. No text makes reading it panic.
 - No index or sum can panic, except by one explicit `panic` if a count of flickers, changes or
   glitches reaches 2^63. That's the call that `stet add` mentions, and it's checked at run time.
 
 The claims are about calls that return, so they don't cover that panic or running out of memory.
 
 The laws about whole runs are in proved.stet and its parts in proofs/. Most are about one input or one
-pair, and proofs/whole_runs.stet proves that over any run, a Debouncer gives each input and pair just
-the events that it would have had alone. Independence is of what's reported and how it's dated. An
-extra sample may deliver an event sooner, and so change the order of different inputs' and pairs'
-events that have the same time.
+pair, and proofs/whole_runs.stet proves that over any run from `new`, a Debouncer gives each input and
+pair just the events that it would have had alone. Independence is of what's reported and how it's
+dated. An extra sample may deliver an event sooner, and so change the order of different inputs' and
+pairs' events that have the same time.
 
 ## What's only tested
 - Exactly when each method confirms, and the exact values that waits take.
@@ -165,7 +223,12 @@ events that have the same time.
 - A status's measurements.
 - The order of events that are confirmed at the same time.
 - Which `SetupError` bad settings get.
+- That a quiet restart changes nothing: if every input has been still for longer than `max_wait`, no
+  pair is being timed, and the settings and word are the same, later events differ only by the clock.
+- What a restart keeps besides levels, which faults it clears and in what order, when a pair is flagged
+  after one, and that one input's saved history doesn't affect another's.
+- Which texts are refused, and a text's size and characters.
 
 Besides examples, the tests compare each call's events, statuses and faults with a tick-by-tick
-model's, under three ways of sampling and with several samples at the same time. They also check
-256,000 edges from 64 simulated switches.
+model's, under three ways of sampling and with several samples at the same time, and across restarts
+with changing settings. They also check 256,000 edges from 64 simulated switches.

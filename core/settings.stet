@@ -27,7 +27,7 @@ pub data Input {
   // for less can pass for bounce. Keep it above the longest pause in a bounce, and with integrate,
   // above the whole length of a worn contact's bounce, or that wear may be missed.
   max_wait: Duration = 25ms,
-  // The wait to start from, such as one that an earlier run learned. With none, it's max_wait.
+  // The wait to start from, unless the input has a saved history. With none, it's max_wait.
   first_wait: Duration? = none,
   // The contact's bounce when it was healthy. What's missing is learned from its first changes.
   baseline: BounceTimes = BounceTimes {},
