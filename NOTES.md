@@ -1,11 +1,15 @@
 # Notes
 
 ## Open questions
-None.
+- What should replacing a switch do in the middle of a burst, if the latest word differs from the
+  reported level? An input that's just been started takes its level from that word with no edge, which
+  would break rules 1 and 5. Starting the burst again, as resuming does, would break rules 2 and 5. So
+  for now the input keeps its reported level, and that burst goes on only to decide its edge, as
+  README.md describes. Any other burst is forgotten.
 
 ## Rules that must always hold
 1. I never get two "on" edges or two "off" edges in a row from one input. That holds over any number
-   of restarts from the latest save, while the input stays listed.
+   of replacements, and of restarts from the latest save, while the input stays listed.
 2. An edge is dated from the first flicker of its own burst, however late it's confirmed. So endless
    spikes never make an integrate date stale. A change while I was stopped is dated from the new
    run's first sample.
@@ -19,12 +23,15 @@ None.
 8. With every method, a bounce that repeats on each press, with pauses below `max_wait` and clean
    releases between, is learned from one press. Later presses are dated just as they would be with
    the wait fixed at `max_wait`. Pauses of a few microseconds may be an exception.
-9. Each fault's flags and clears strictly alternate, over any number of restarts from the latest save.
+9. Each fault's flags and clears strictly alternate, over any number of replacements, and of restarts
+   from the latest save.
 10. A quiet restart changes nothing. If every input has been still for longer than `max_wait`, no pair
     is being timed, and I resume with the same settings and word, all later events are as without the
     restart, apart from the clock's shift.
 11. A text that's empty, is cut short, has any one character changed or isn't a saved history is
     refused, and no text causes a panic. A text says which version wrote it.
+12. A replaced switch's bounces never count toward the new one's baseline or wear, even after a restart.
+13. Replacing one switch changes nothing about any other input.
 
 ## Other rules
 - A deadline that falls exactly on a sample is met before that sample's word is read.
@@ -54,3 +61,6 @@ None.
 - A saved level is on or off, and not a bit's value. So changing `is_active_low` gives an edge.
 - A text whose checksum is right is still refused if no run could have saved it, as with a negative
   bounce, or a count of 2^62 or more.
+- Replacing a switch that's both worn and chattering clears the wear first, as `faults()` lists them.
+- A burst that outlasts a replacement keeps its `:integrate` counts. If I save during it and resume, it's
+  forgotten like any other, so a burst that resuming starts is counted as the new switch's.
