@@ -47,6 +47,13 @@ BadText is Shown {
   }
 }
 
+// The bit that was given to `replace_switch` isn't one of the inputs.
+pub data NotAnInput { bit: Bit }
+
+NotAnInput is Shown {
+  fn text(self) -> Text { "bit {@bit} isn't an input" }
+}
+
 pub type Debouncer {
   contacts: List<Contact>,
   watches: List<PairWatch>,
@@ -273,6 +280,15 @@ pub fn Debouncer.update(edit self, now: Duration, word: u64) -> List<Event> fail
     faults_follow_events(old self, self, events, fault)
   }
 
+  events
+}
+
+// Forgets an input's history as of the latest sample, since a new switch has been fitted. Returns a
+// clear for each fault of its own. Its reported level and its pairs stay as they are.
+pub fn Debouncer.replace_switch(edit self, bit: Bit) -> List<Event> fails NotAnInput {
+  index = @contacts.find_where(contact => contact.input.bit == bit) else fail NotAnInput { bit }
+  events = @contacts[index].replace_switch(@now)
+  @next_deadline = earliest_deadline(@contacts, @watches)
   events
 }
 

@@ -39,6 +39,9 @@ pub data Status {
   is_chattering: Bool,
 }
 
+// When a switch was replaced during a burst, and the wait that the rest of that burst goes by.
+pub data Handover { at: Duration, wait: Duration }
+
 pub type Contact {
   pub readonly input: Input,
   // The latest raw reading.
@@ -58,13 +61,16 @@ pub type Contact {
   pub readonly bounce_started_at: Duration = 0s,
   // Whether the next burst to end began before this run did, so that its length isn't known.
   has_missed_start: Bool = false,
+  // Set while the burst that's under way is a replaced switch's, and so only decides the level.
+  pub readonly handover: Handover? = none,
   last_burst: Burst? = none,
   changes: Int = 0,
   glitches: Int = 0,
   wear: Wear,
 }
   claim 0s < @input.min_wait <= learning.wait_for(@input, @aim) <= @input.max_wait
-  claim @input.max_burst >= 0s
+  claim @input.has_valid_waits() and @input.max_burst >= 0s
+  claim if @handover is some(handover) { @input.min_wait <= handover.wait <= @input.max_wait }
 
 // What holds between calls, where `now` is the time of the latest reading.
 pub spec fn Contact.is_valid_at(self, now: Duration) -> Bool {
@@ -76,6 +82,7 @@ pub spec fn Contact.is_valid_at(self, now: Duration) -> Bool {
     @is_on == @reads_on
       and @credit == 0s
       and @other_credit == 0s
+      and @handover is none
       and (@last_burst is none or @bounce_started_at <= now)
   }
 }
@@ -213,7 +220,34 @@ pub fn Contact.updated(self, now: Duration, reads_on: Bool) -> (Contact, List<Ev
   (contact, events)
 }
 
-pub fn Contact.wait(self) -> Duration { learning.wait_for(@input, @aim) }
+// Starts afresh from the latest reading, which was taken at `now`, and clears any faults.
+pub fn Contact.replace_switch(edit self, now: Duration) -> List<Event> {
+  proved require @is_valid_at(now)
+
+  var events = List<Event>()
+  if @wear.is_worn() { events.push(:cleared(:worn(@input.bit), now)) }
+  if @is_chattering() { events.push(:cleared(:chattering(@input.bit), now)) }
+
+  fresh = Contact.new(@input, @is_on)
+  self = if @reads_on == @is_on {
+    fresh
+  } else {
+    // An edge may be owed, so the burst goes on. A shorter wait could have run out already.
+    Contact {
+      ..fresh,
+      reads_on: @reads_on,
+      burst: @burst,
+      credit: @credit,
+      other_credit: @other_credit,
+      bounce_started_at: @bounce_started_at,
+      handover: Handover { at: now, wait: max(@wait(), fresh.wait()) },
+    }
+  }
+
+  events
+}
+
+pub fn Contact.wait(self) -> Duration { @handover?.wait else learning.wait_for(@input, @aim) }
 
 // Returns the next time at which the contact changes if its reading doesn't.
 pub fn Contact.deadline(self) -> Duration? {
@@ -225,7 +259,7 @@ pub fn Contact.status(self) -> Status {
   Status {
     is_on: @is_on,
     is_bouncing: @burst is not none,
-    wait: @wait(),
+    wait: learning.wait_for(@input, @aim),
     last_burst: @last_burst,
     changes: @changes,
     glitches: @glitches,
@@ -248,7 +282,8 @@ pub fn Contact.save(self) -> SavedInput {
 }
 
 fn Contact.is_chattering(self) -> Bool {
-  @burst is some(burst) and burst.length() > @input.max_burst
+  burst = @burst else return false
+  burst.last_flicker - (@handover?.at else burst.started_at) > @input.max_burst
 }
 
 // Returns how long the input has to be still after its last flicker, for the burst to end.
@@ -315,6 +350,11 @@ fn Contact.end_burst(edit self, burst: Burst, ended_at: Duration) -> List<Event>
   @burst = none
   @credit = 0s
   @other_credit = 0s
+  if @handover is not none {
+    @handover = none
+    return events
+  }
+
   @last_burst = burst
 
   // The wait learns from the whole bounce, but wear doesn't, since that may be a run of spikes.

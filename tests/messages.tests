@@ -1,6 +1,6 @@
 // What faults and failures say when they're printed.
 
-import debounce { BadText, Fault, SetupError, TimeWentBack }
+import debounce { BadText, Fault, NotAnInput, SetupError, TimeWentBack }
 
 test "a fault names its inputs" {
   faults: List<Fault> = [:worn(1), :chattering(2), :disagreeing(3, 4)]
@@ -32,4 +32,9 @@ test "a sample from the past is told both times" {
 
 test "bad text is told apart from bad settings" {
   expect "{BadText {}}" == "the text isn't a whole saved history that this version can read"
+}
+
+test "a refused replacement names its bit" {
+  error = NotAnInput { bit: 5 }
+  expect "{error}" == "bit 5 isn't an input"
 }
