@@ -1,5 +1,6 @@
 // Saves and resumes the most that the settings allow, which is 64 inputs with every fault and every
-// pair of them flagged, and prints the text's size and how long that took.
+// pair of them flagged, and prints the text's size and how long that took. Then it replaces every
+// switch.
 
 import debounce { BounceTimes, Debouncer, Event, Input, Pair }
 
@@ -44,4 +45,12 @@ fn main() {
   if clears != faults.map(fault => Event.cleared(fault, 0s)) {
     panic("a dropped fault wasn't cleared")
   }
+
+  replacing_began = Clock.monotonic()
+  for input in inputs {
+    if panel.replace_switch(input.bit).size != 2 { panic("a replaced switch kept a fault") }
+  }
+
+  Console.print("every switch was replaced in {Clock.monotonic() - replacing_began}")
+  if panel.faults() != faults.last_items(pairs.size) { panic("a replacement changed a pair") }
 }

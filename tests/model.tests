@@ -2,7 +2,8 @@
 // input on every tick. A tick is a microsecond.
 
 import debounce {
-  BounceTimes, Burst, Debouncer, Edge, Event, Fault, Input, Method, Pair, Relation, Status,
+  BounceTimes, Burst, Debouncer, Edge, Event, Fault, Input, Method, NotAnInput, Pair, Relation,
+  Status,
 }
 import random
 import ./helpers { restart, status_of }
@@ -22,6 +23,9 @@ data ModelInput {
   glitches: Int = 0,
   // Whether the burst that's under way began with a restart.
   is_from_restart: Bool = false,
+  // The latest tick at which the switch was replaced during that burst, and the wait before that.
+  replaced_at: Int? = none,
+  old_wait: Int = 0,
   // These are for off, and then for on. Each counts up on a burst's ticks at its own level, and
   // down on those at the other.
   counters: [Int; 2] = [0, 0],
@@ -33,11 +37,33 @@ data ModelInput {
   is_worn: [Bool; 2] = [false, false],
 }
 
+fn ModelInput.new(input: Input, level: Bool) -> ModelInput {
+  aim = (input.first_wait else input.max_wait).micros()
+  baselines = [input.baseline.turning_off, input.baseline.turning_on]
+  ModelInput { input, raw: level, level, aim, baselines }
+}
+
+fn ModelInput.replace_switch(edit self, tick: Int) -> List<Event> {
+  var events = List<Event>(), fresh = ModelInput.new(@input, @raw)
+  announce(:worn(@input.bit), @is_worn.has(true), false, tick, edit events)
+  announce(:chattering(@input.bit), @is_chattering, false, tick, edit events)
+  if @level != @raw {
+    fresh.level = @level
+    fresh.flickers = @flickers
+    fresh.counters = @counters
+    fresh.replaced_at = tick
+    fresh.old_wait = max(@wait(), @old_wait)
+  }
+
+  self = fresh
+  events
+}
+
 fn ModelInput.tick(edit self, tick: Int, edit events: List<Event>) {
   if @flickers.last() is some(last) {
     @counters[Int(@raw)] += 1
     @counters[Int(not @raw)] = max(@counters[Int(not @raw)] - 1, 0)
-    wait = @wait()
+    wait = max(@wait(), @old_wait)
     is_over = if @input.method is :integrate { @counters.has(wait) } else { tick - last == wait }
     if is_over { @finish(tick, edit events) }
   }
@@ -60,7 +86,7 @@ fn ModelInput.read_word(edit self, tick: Int, word: u64, edit events: List<Event
   if @last_flicker is some(last) and (tick - last) * 1us >= @input.max_wait { @since_rest.clear() }
   @since_rest.push(tick)
   @last_flicker = tick
-  if (tick - @flickers[0]) * 1us > @input.max_burst and not @is_chattering {
+  if (tick - (@replaced_at else @flickers[0])) * 1us > @input.max_burst and not @is_chattering {
     @is_chattering = true
     events.push(:flagged(:chattering(@input.bit), tick * 1us))
   }
@@ -76,6 +102,10 @@ fn ModelInput.finish(edit self, tick: Int, edit events: List<Event>) {
   if @raw != @level { @report(tick, edit events) }
   if @is_chattering { events.push(:cleared(:chattering(@input.bit), tick * 1us)) }
   @is_chattering = false
+  if @replaced_at is not none {
+    self = ModelInput.new(@input, @raw)
+    return
+  }
 
   bounce = @flickers[@flickers.size - 1] - @flickers[0]
   learned_from = if @input.method is :integrate { @since_rest } else { @flickers }
@@ -170,13 +200,8 @@ data Recording { inputs: List<Input>, pairs: List<Pair>, first_word: u64, sample
 data Model { inputs: List<ModelInput>, pairs: List<ModelPair>, tick: Int = 0 }
 
 fn Model.new(recording: Recording) -> Model {
-  inputs = recording.inputs.map(input => {
-    level = level_in(recording.first_word, input)
-    aim = (input.first_wait else input.max_wait).micros()
-    baselines = [input.baseline.turning_off, input.baseline.turning_on]
-    ModelInput { input, raw: level, level, aim, baselines }
-  })
-
+  inputs =
+    recording.inputs.map(input => ModelInput.new(input, level_in(recording.first_word, input)))
   Model { inputs, pairs: recording.pairs.map(pair => ModelPair { pair }) }
 }
 
@@ -388,6 +413,49 @@ test "restarts at any moment, with any new settings, give the model's events, st
       expect_state(debouncer, model, faults)
     }
   }
+}
+
+test "replacements at any moment, among restarts, give the model's events, statuses and faults" {
+  set_time_limit(120s)
+  var rng = random.new(1), faults = Set<Fault>(), cleared = Set<Fault>()
+  var debouncer = Debouncer.new([], 0s, 0), model = Model { inputs: [], pairs: [] }
+  for round in 0..600 {
+    run = random_run(edit rng)
+    expected = model.restart(run, debouncer.faults())
+    expect restart(edit debouncer, run.inputs, run.first_word, run.pairs) == expected
+    follow_faults(edit faults, expected)
+
+    // Some switches are replaced again within a burst, and others last long enough to wear out.
+    replacement_odds = [3, 50, 5000][min(round / 100, 2)]
+    for sample in run.samples {
+      events = model.update(sample)
+      expect debouncer.update(sample.tick * 1us, sample.word) == model.in_order(events)
+      follow_faults(edit faults, events)
+      bit = [0, 5, 9, 63][rng.below(4)]
+      if rng.below(if faults.has(:worn(bit)) { 10 } else { replacement_odds }) == 0 {
+        clears = replace_in_both(edit debouncer, edit model, bit)
+        follow_faults(edit faults, clears)
+        for event in clears {
+          if event is :cleared(fault, _) { cleared.add(fault) }
+        }
+      }
+
+      expect_state(debouncer, model, faults)
+    }
+  }
+
+  expect cleared.has(:worn(0)) and cleared.has(:chattering(0))
+}
+
+fn replace_in_both(edit debouncer: Debouncer, edit model: Model, bit: Int) -> List<Event> {
+  index = model.inputs.find_where(each => each.input.bit == bit) else {
+    expect debouncer.replace_switch(bit) fails NotAnInput { .. }
+    return []
+  }
+
+  events = model.inputs[index].replace_switch(model.tick)
+  expect debouncer.replace_switch(bit) == events
+  events
 }
 
 // Passes in a recording's samples, on a clock that starts at some time, and returns their events.
