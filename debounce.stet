@@ -286,6 +286,37 @@ pub fn Debouncer.update(edit self, now: Duration, word: u64) -> List<Event> fail
 // Forgets an input's history as of the latest sample, since a new switch has been fitted. Returns a
 // clear for each fault of its own. Its reported level and its pairs stay as they are.
 pub fn Debouncer.replace_switch(edit self, bit: Bit) -> List<Event> fails NotAnInput {
+  claim fails == ((old self).level(bit) is none)
+  claim if fails { identical(self, old self) }
+
+  // Nothing changes about any pair or any other input, and no reported level changes.
+  claim identical(@watches, old @watches) and @now == old @now and @word == old @word
+  claim @contacts.size == old @contacts.size
+  claim every index, before in old @contacts {
+    if before.input.bit == bit {
+      started_afresh(before, @word, @contacts[index])
+    } else {
+      identical(@contacts[index], before)
+    }
+  }
+
+  claim every other: Bit { @level(other) == (old self).level(other) }
+
+  // The events clear each of the input's own faults, and do nothing else.
+  claim if succeeds {
+    every event in result { event is :cleared(_, at) and at == @now }
+  }
+
+  claim every fault: Fault {
+    @has_fault(fault) == ((old self).has_fault(fault) and source_of(fault) != :input(bit))
+  }
+
+  claim if succeeds {
+    every fault: Fault {
+      flag_after(fault, (old self).has_fault(fault), result) == @has_fault(fault)
+    }
+  }
+
   index = @contacts.find_where(contact => contact.input.bit == bit) else fail NotAnInput { bit }
   events = @contacts[index].replace_switch(@now)
   @next_deadline = earliest_deadline(@contacts, @watches)
@@ -522,6 +553,17 @@ spec fn acted_alone(
 ) -> Bool {
   alone = before.updated(now, before.input.reads_on(word))
   identical(after, alone.0) and events_of(:input(before.input.bit), events) == alone.1
+}
+
+// Whether a contact is like one that has just been started from a word. If it has yet to report
+// that word's level, it has the same empty history, but keeps its burst as the old switch's.
+spec fn started_afresh(before: Contact, word: u64, after: Contact) -> Bool {
+  fresh = Contact.new(before.input, before.is_on)
+  if before.is_on == before.input.reads_on(word) { return identical(after, fresh) }
+  identical(after.save(), fresh.save())
+    and after.input == before.input
+    and after.burst == before.burst
+    and after.handover is not none
 }
 
 // Whether a sample's events tell of each of a contact's faults that came or went.

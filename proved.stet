@@ -181,6 +181,23 @@ pub fn held_level_is_reported(edit contact: Contact, reading: Reading, later: Du
   _ = contact.update(later, reading.is_on)
 }
 
+// So is one whose switch is replaced while it holds.
+pub fn held_level_outlasts_replacement(
+  edit contact: Contact,
+  reading: Reading,
+  replaced_at: Duration,
+  later: Duration,
+) {
+  proved require contact.is_valid_at(reading.at), later - reading.at >= contact.input.max_wait
+  proved require reading.at <= replaced_at <= later
+  claim contact.is_on == reading.is_on
+
+  _ = contact.update(reading.at, reading.is_on)
+  _ = contact.update(replaced_at, reading.is_on)
+  _ = contact.replace_switch(replaced_at)
+  _ = contact.update(later, reading.is_on)
+}
+
 // Noise on other bits never reaches an input.
 pub proof fn other_bits_are_ignored(input: Input, word: u64, noise: u64) {
   require (noise & (u64(1) << input.bit)) == 0

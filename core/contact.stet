@@ -70,7 +70,9 @@ pub type Contact {
 }
   claim 0s < @input.min_wait <= learning.wait_for(@input, @aim) <= @input.max_wait
   claim @input.has_valid_waits() and @input.max_burst >= 0s
-  claim if @handover is some(handover) { @input.min_wait <= handover.wait <= @input.max_wait }
+  claim if @handover is some(handover) {
+    @input.min_wait <= handover.wait <= @input.max_wait and @last_burst is none
+  }
 
 // What holds between calls, where `now` is the time of the latest reading.
 pub spec fn Contact.is_valid_at(self, now: Duration) -> Bool {
@@ -200,6 +202,13 @@ pub fn Contact.update(edit self, now: Duration, reads_on: Bool) -> List<Event> {
   }
 
   claim are_on_time(result, before.deadline(), now) and not is_due(@deadline(), now)
+
+  // A replaced switch's burst adds nothing to the history, however long it goes on.
+  claim if before.handover is not none {
+    identical(@save(), SavedInput { ..before.save(), is_on: @is_on })
+  }
+
+  claim @handover == if is_due(before.deadline(), now) { none } else { before.handover }
 
   // A reading that repeats the last one can be skipped until the deadline.
   claim if reads_on == before.reads_on and not is_due(before.deadline(), now) {

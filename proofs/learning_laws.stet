@@ -4,10 +4,11 @@ part of proved
 
 // An integrate input flickers any number of times, with each pause below max_wait, and then holds
 // still. Whatever came before, its wait is then at least twice that whole bounce, or max_wait.
+// A replaced switch's burst teaches nothing, so any such burst has to have ended.
 pub fn integrate_learns_whole_bounce(edit contact: Contact, flickers: [Duration], later: Duration) {
   spec last = flickers.size - 1
   spec max_wait = (old contact).input.max_wait
-  proved require contact.input.method is :integrate
+  proved require contact.input.method is :integrate, contact.handover is none
   proved require flickers.size > 0, contact.is_valid_at(flickers[0])
   proved require later - flickers[last] >= contact.input.max_wait
   proved require every index in 1..flickers.size {
@@ -19,7 +20,7 @@ pub fn integrate_learns_whole_bounce(edit contact: Contact, flickers: [Duration]
   _ = contact.update(flickers[0], not contact.reads_on)
   for index in 1..flickers.size {
     invariant contact.burst?.last_flicker == flickers[index - 1]
-    invariant contact.bounce_started_at <= flickers[0]
+    invariant contact.bounce_started_at <= flickers[0] and contact.handover is none
 
     _ = contact.update(flickers[index], not contact.reads_on)
   }
