@@ -1,17 +1,44 @@
 // Laws about a program that's restarted any number of times, each from the text that it last saved.
+// It may replace any switch at any point in a run.
 
 part of proved
 
+import ../core/event { clears_keep_level }
 import ../core/settings { Bit }
-import ../debounce { BadText }
+import ../debounce { BadText, NotAnInput }
+
+pub type Call = sample(Sample) | replacement(Bit)
+
+fn make_call(edit debouncer: Debouncer, call: Call) -> List<Event> fails TimeWentBack | NotAnInput {
+  claim if succeeds { leads_to_faults(old debouncer, result, debouncer) }
+  claim if succeeds {
+    every bit: Bit {
+      if (old debouncer).level(bit) is some(was_on) { debouncer.follows_edges(bit, was_on, result) }
+    }
+  }
+
+  match call {
+    :sample(sample) => debouncer.update(sample.at, sample.word)
+    :replacement(replaced) => {
+      clears = debouncer.replace_switch(replaced)
+      prove every bit: Bit {
+        if debouncer.level(bit) is some(is_on) { debouncer.follows_edges(bit, is_on, clears) }
+      } by {
+        clears_keep_level(debouncer.level(bit) == true, events_of(:input(bit), clears))
+      }
+
+      clears
+    }
+  }
+}
 
 // Each run has its own settings and its own clock.
-pub data Run { inputs: List<Input>, pairs: List<Pair>, first: Sample, samples: List<Sample> }
+pub data Run { inputs: List<Input>, pairs: List<Pair>, first: Sample, calls: List<Call> }
 
 // Each fault's flags and clears go on alternating, and lead to the faults that are listed at the
 // end.
 pub fn faults_alternate_across_restarts(edit debouncer: Debouncer, runs: [Run]) -> List<Event>
-    fails SetupError | BadText | TimeWentBack {
+    fails SetupError | BadText | TimeWentBack | NotAnInput {
   spec start = old debouncer
   claim if succeeds { leads_to_faults(start, result, debouncer) }
 
@@ -24,8 +51,8 @@ pub fn faults_alternate_across_restarts(edit debouncer: Debouncer, runs: [Run]) 
     proof faults_chain(start, events, debouncer, caused, resumed)
     debouncer = resumed
     events.extend(caused)
-    for sample in run.samples {
-      more = debouncer.update(sample.at, sample.word)
+    for call in run.calls {
+      more = make_call(edit debouncer, call)
       events.extend(more)
     }
   }
@@ -60,7 +87,7 @@ pub fn edges_alternate_across_restarts(
   bit: Bit,
   was_on: Bool,
   runs: [Run],
-) -> List<Event> fails SetupError | BadText | TimeWentBack {
+) -> List<Event> fails SetupError | BadText | TimeWentBack | NotAnInput {
   proved require debouncer.level(bit) == was_on
   proved require every run in runs {
     any input in run.inputs { input.bit == bit }
@@ -77,10 +104,10 @@ pub fn edges_alternate_across_restarts(
     proof levels_chain(was_on, events_of(:input(bit), events), events_of(:input(bit), caused))
     debouncer = resumed
     events.extend(caused)
-    for sample in run.samples {
+    for call in run.calls {
       invariant debouncer.follows_edges(bit, was_on, events)
 
-      more = debouncer.update(sample.at, sample.word)
+      more = make_call(edit debouncer, call)
       proof levels_chain(was_on, events_of(:input(bit), events), events_of(:input(bit), more))
       events.extend(more)
     }
