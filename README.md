@@ -36,6 +36,7 @@ out and a door contact that sticks. Build and run it with
 | `Debouncer.new(inputs, now, word, pairs: [...])` | Starts from a first sample. Bad settings fail with a `SetupError`. |
 | `Debouncer.resume(text, inputs, now, word, pairs: [...])` | Starts from a saved history too, and returns the debouncer and any events that this causes. It fails with a `SetupError` or `BadText`. See [Restarts](#restarts). |
 | `update(now, word)` | Takes a sample, and returns the events since the last, in order of confirmation. It fails with `TimeWentBack` if `now` is earlier than the last sample's. |
+| `replace_switch(bit)` | Starts an input afresh, and returns a clear for each of its own faults. It fails with `NotAnInput` if the bit isn't one. See [Replacing a switch](#replacing-a-switch). |
 | `next_deadline` | The next time that anything can happen while the word stays the same, or none. |
 | `status(bit)` | An input's level, wait, last burst, counts of changes and glitches, and typical bounce. |
 | `faults()` | The faults that are flagged now. |
@@ -60,7 +61,7 @@ a *glitch*.
 | `method` | `:settle` | How a change is confirmed. See below. |
 | `is_active_low` | `false` | Whether a 0 means on. |
 | `min_wait`, `max_wait` | `2ms`, `25ms` | The wait's limits. Keep `max_wait` above the longest pause in a bounce, and below the shortest real press or release, less its bounce. For a fixed wait, make them equal. |
-| `first_wait` | `max_wait` | The wait to start from, for an input with no saved history. |
+| `first_wait` | `max_wait` | The wait to start from, for an input with no saved history, or with a new switch. |
 | `baseline` | learned | The contact's typical bounce each way when it was healthy. |
 | `wear_factor`, `wear_margin` | `2`, `2ms` | How far its bounce may grow. |
 | `max_burst` | `1s` | How long a burst may go on. Raise it with the waits for a slow input, such as a float switch. |
@@ -169,6 +170,32 @@ or isn't a history that this version can read. Bad settings are checked first.
   `should_be`, and any fault of a dropped input or pair. Those clears come before any other event, in
   the order that the old run's `faults()` listed them.
 
+## Replacing a switch
+Call `replace_switch(bit)` whenever you fit a new switch, whether or not the old one was flagged.
+Otherwise the new one is judged by the old one's history, even after a restart. Call it once you've
+finished fitting and have taken a sample, since later flickers are taken for the new switch's. If you
+fitted it while the program was stopped, call it just after `resume`. Then save, even if it returned
+no events, since an older text still has the old switch's history.
+
+```stet
+for event in panel.replace_switch(0) { Console.print("{event}") }
+io.save(history_file, panel.save())
+```
+
+- The input is then like one that has just been started from the latest sample. Its wait is
+  `first_wait`, and it has no last burst, changes, glitches or recent bounces.
+- A `baseline` in the present settings still applies, so leave it out if it doesn't suit the new
+  switch. Any other is learned again from the first 15 changes that way.
+- If the input was worn or chattering, the call returns those clears, dated at the latest sample.
+- Other inputs don't change, and pairs keep their flags and timers.
+- A bit that isn't an input fails with `NotAnInput`, and nothing changes.
+
+A burst that's under way is forgotten, unless the latest word differs from the reported level. Then
+an edge may be owed, so the input keeps its reported level, and the burst goes on. Any edge comes from
+a later `update`, dated from the burst's first flicker. That burst goes by the longer of the old wait
+and `first_wait`, though `status` shows `first_wait`. It isn't counted, measured or learned from, and
+it's only chatter if it flickers for longer than `max_burst` after the replacement.
+
 ## What's proved
 - Each input's edges strictly alternate between on and off, over any number of samples.
 - An edge is dated from the first flicker of its burst, however late it's confirmed.
@@ -178,6 +205,7 @@ or isn't a history that this version can read. Bad settings are checked first.
 - A wait never leaves its limits, whatever text it was resumed from.
 - After any flickers that are each less than `max_wait` apart, and then `max_wait` of stillness, an
   `:integrate` input's wait is `max_wait`, or at least twice the time from the first to the last.
+  That leaves out flickers that begin while a replaced switch's burst is under way.
 - An input reads as on just when its bit is 1, or 0 if it's active low.
 - An input's state and events depend only on its own settings and its own bit. Other bits, pairs and
   extra samples that repeat its level don't change them.
@@ -198,11 +226,17 @@ or isn't a history that this version can read. Bad settings are checked first.
   `0 < min_wait <= first_wait <= max_wait`, a `wear_factor` of at least 1, and no negative time. Each
   pair needs two different inputs and a positive `timeout`, and no other pair may have the same
   `first` and `second`.
-- Over any number of restarts from the latest save, with any settings and clocks, an input's edges
-  strictly alternate while it stays listed, and so do each fault's flags and clears. That each save is
-  accepted is only tested.
+- Over any number of replacements, and of restarts from the latest save with any settings and clocks,
+  an input's edges strictly alternate while it stays listed, and so do each fault's flags and clears.
+  That each save is accepted is only tested.
 - `resume` fails with a `SetupError` for just the settings that `new` refuses, whatever the text. Its
   events are all confirmed at the first sample's time. No text makes reading it panic.
+- `replace_switch` leaves an input just as `new` would start it from the latest word, if that word
+  agrees with its reported level. Otherwise it has the same empty history, and keeps its level and its
+  burst, which adds nothing to that history. A level that holds for `max_wait` is still reported.
+- A replacement clears just that input's own faults, at the latest sample's time, and changes nothing
+  about any other input or any pair. It's refused just if the bit isn't an input, and then nothing
+  changes.
 - No index or sum can panic, except by one explicit `panic` if a count of flickers, changes or
   glitches reaches 2^63. That's the call that `stet add` mentions, and it's checked at run time.
 
@@ -212,7 +246,8 @@ The laws about whole runs are in proved.stet and its parts in proofs/. Most are 
 pair, and proofs/whole_runs.stet proves that over any run from `new`, a Debouncer gives each input and
 pair just the events that it would have had alone. Independence is of what's reported and how it's
 dated. An extra sample may deliver an event sooner, and so change the order of different inputs' and
-pairs' events that have the same time.
+pairs' events that have the same time. Of those laws, only the ones about alternating and about a held
+level cover runs with replacements.
 
 ## What's only tested
 - Exactly when each method confirms, and the exact values that waits take.
@@ -227,8 +262,9 @@ pairs' events that have the same time.
   pair is being timed, and the settings and word are the same, later events differ only by the clock.
 - What a restart keeps besides levels, which faults it clears and in what order, when a pair is flagged
   after one, and that one input's saved history doesn't affect another's.
+- In a run with replacements, when edges are dated and confirmed, and when pairs are flagged.
 - Which texts are refused, and a text's size and characters.
 
 Besides examples, the tests compare each call's events, statuses and faults with a tick-by-tick
-model's, under three ways of sampling and with several samples at the same time, and across restarts
-with changing settings. They also check 256,000 edges from 64 simulated switches.
+model's, under three ways of sampling and with several samples at the same time, and across replacements
+and restarts with changing settings. They also check 256,000 edges from 64 simulated switches.
