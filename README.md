@@ -197,57 +197,63 @@ and `first_wait`, though `status` shows `first_wait`. It isn't counted, measured
 it's only chatter if it flickers for longer than `max_burst` after the replacement.
 
 ## What's proved
-- Each input's edges strictly alternate between on and off, over any number of samples.
+Unless a rule mentions restarts or replacements, it's proved for a run that begins with `new` and has
+no replacements. Other runs are compared with a model in the tests.
+
+**Edges**
+- An input reads as on exactly when its bit is 1, or 0 if it's active low.
+- Each input's edges strictly alternate between on and off. That holds across replacements and
+  restarts too, while the input stays listed.
 - An edge is dated from the first flicker of its burst, however late it's confirmed.
 - With `:settle` or `:integrate`, an edge is never dated before that input's previous edge was
   confirmed.
+- A level that holds for `max_wait` has been reported by the next sample, even if the switch is
+  replaced meanwhile.
+- No edge is confirmed sooner than a wait after its burst began, except `:eager`'s at a first flicker.
 - An `:integrate` burst is over by the first sample at which either level has won, and not before.
-- A wait never leaves its limits, whatever text it was resumed from.
-- After any flickers that are each less than `max_wait` apart, and then `max_wait` of stillness, an
-  `:integrate` input's wait is `max_wait`, or at least twice the time from the first to the last.
-  That leaves out flickers that begin while a replaced switch's burst is under way.
-- An input reads as on just when its bit is 1, or 0 if it's active low.
-- An input's state and events depend only on its own settings and its own bit. Other bits, pairs and
-  extra samples that repeat its level don't change them.
-- A level that holds for `max_wait` has been reported by the next sample. Apart from `:eager`'s edge
-  at a first flicker, no edge is confirmed sooner than a wait after its burst began.
-- After each sample of a run that began with `new`, a pair is flagged just if its reported levels
-  disagree, and have done for its whole `timeout`. No flag is dated sooner than that.
-- A pair's events depend only on its own settings and its two inputs. Other bits, other pairs and
-  extra samples don't change them, even a sample at the instant of one of its edges.
-- Each fault's flags and clears strictly alternate, beginning with a flag. `faults()` lists once
-  each fault that has been flagged and not cleared since, and no other. A status's `is_worn` and
-  `is_chattering` agree with it.
-- `next_deadline` is the earliest deadline of any input or pair, and is later than the latest sample.
-  If no sample comes later than it, each event is returned at the time that it's confirmed.
-- Each call's events are in order of confirmation. A sample is refused only if it's from the past,
-  and then nothing changes.
+
+**Waits**
+- A wait never leaves its input's limits, even after a restart or a replacement. That `resume` takes
+  those limits from your new settings, whatever the text, is only tested.
+- `:integrate` learns from a whole bounce, if each of its pauses is below `max_wait`. Once the input has
+  been still for `max_wait`, its wait is at least twice that bounce's length, or is `max_wait`.
+
+**Independence**
+- An input's state and events depend only on its own settings and its own bit, and a pair's events only
+  on its own settings and its two inputs.
+- Extra samples that repeat the levels change no event or date. They may deliver an event sooner, and so
+  reorder events that have the same time and come from different inputs or pairs.
+
+**Faults**
+- After each sample, a pair is flagged exactly when its reported levels disagree, and have done for its
+  whole `timeout`. No flag is dated sooner than that.
+- Each fault's flags and clears strictly alternate, beginning with a flag, across replacements and
+  restarts too.
+- `faults()` lists each fault that has been flagged and not cleared since, once, and no other. A
+  status's `is_worn` and `is_chattering` agree with it.
+
+**Calls**
 - `Debouncer.new` accepts all valid settings, and no others. Each input needs its own bit,
   `0 < min_wait <= first_wait <= max_wait`, a `wear_factor` of at least 1, and no negative time. Each
   pair needs two different inputs and a positive `timeout`, and no other pair may have the same
   `first` and `second`.
-- Over any number of replacements, and of restarts from the latest save with any settings and clocks,
-  an input's edges strictly alternate while it stays listed, and so do each fault's flags and clears.
-  That each save is accepted is only tested.
-- `resume` fails with a `SetupError` for just the settings that `new` refuses, whatever the text. Its
+- `update` returns its events in order of confirmation. It refuses a sample only if it's from the past,
+  and then nothing changes.
+- `next_deadline` is the earliest deadline of any input or pair, and is later than the latest sample.
+  If you never sample later than it, you get each event at the time that it's confirmed.
+- `resume` fails with a `SetupError` for exactly the settings that `new` refuses, whatever the text. Its
   events are all confirmed at the first sample's time. No text makes reading it panic.
-- `replace_switch` leaves an input just as `new` would start it from the latest word, if that word
-  agrees with its reported level. Otherwise it has the same empty history, and keeps its level and its
-  burst, which adds nothing to that history. A level that holds for `max_wait` is still reported.
-- A replacement clears just that input's own faults, at the latest sample's time, and changes nothing
-  about any other input or any pair. It's refused just if the bit isn't an input, and then nothing
-  changes.
-- No index or sum can panic, except by one explicit `panic` if a count of flickers, changes or
-  glitches reaches 2^63. That's the call that `stet add` mentions, and it's checked at run time.
+- `replace_switch` leaves an input as `new` would start it from the latest word. If that word differs
+  from the reported level, the input still gets an empty history, but keeps its level and its burst.
+  That burst adds nothing to the new history.
+- `replace_switch` clears only that input's own faults, at the latest sample's time, and changes nothing
+  about any other input or any pair. It refuses only a bit that isn't an input, and then nothing changes.
+- No index or sum in this package can panic, unless a count of flickers, changes or glitches reaches
+  2^63. That's checked at run time, by the one `panic` that `stet add` mentions.
 
-The claims are about calls that return, so they don't cover that panic or running out of memory.
-
-The laws about whole runs are in proved.stet and its parts in proofs/. Most are about one input or one
-pair, and proofs/whole_runs.stet proves that over any run from `new`, a Debouncer gives each input and
-pair just the events that it would have had alone. Independence is of what's reported and how it's
-dated. An extra sample may deliver an event sooner, and so change the order of different inputs' and
-pairs' events that have the same time. Of those laws, only the ones about alternating and about a held
-level cover runs with replacements.
+In these rules, a restart is one from the latest save, with any settings and any clock. The proofs are
+about calls that return, so they don't cover that one panic or running out of memory. The laws about
+whole runs are in proved.stet and proofs/.
 
 ## What's only tested
 - Exactly when each method confirms, and the exact values that waits take.
@@ -258,12 +264,14 @@ level cover runs with replacements.
 - A status's measurements.
 - The order of events that are confirmed at the same time.
 - Which `SetupError` bad settings get.
+- That `resume` accepts every text that `save` returns, which texts it refuses, and a text's size and
+  characters.
+- That `resume` gives each input and pair the settings that you pass it.
 - That a quiet restart changes nothing: if every input has been still for longer than `max_wait`, no
   pair is being timed, and the settings and word are the same, later events differ only by the clock.
-- What a restart keeps besides levels, which faults it clears and in what order, when a pair is flagged
-  after one, and that one input's saved history doesn't affect another's.
-- In a run with replacements, when edges are dated and confirmed, and when pairs are flagged.
-- Which texts are refused, and a text's size and characters.
+- What a restart keeps besides levels, which faults it clears and in what order, and that one input's
+  saved history doesn't affect another's.
+- After a restart or a replacement, when edges are dated and confirmed, and when pairs are flagged.
 
 Besides examples, the tests compare each call's events, statuses and faults with a tick-by-tick
 model's, under three ways of sampling and with several samples at the same time, and across replacements
