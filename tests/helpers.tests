@@ -27,6 +27,28 @@ pub fn press_ten_times(edit debouncer: Debouncer, offsets: [Duration]) -> List<E
   flip(edit debouncer, flickers, until: 11s)
 }
 
+// Presses some bits on each whole second from `first` to `last`. They flicker every 500us for a
+// bounce, and are released cleanly after 500ms. The last sample is 900ms after the last press.
+pub fn press(
+  edit debouncer: Debouncer,
+  first: Int,
+  last: Int,
+  bounce: Duration,
+  bits: u64 = 1,
+) -> List<Event> {
+  var events = List<Event>()
+  for second in first..=last {
+    for flicker in 0..=bounce.micros() / 500 {
+      word = if flicker % 2 == 0 { bits } else { 0 }
+      events.append(debouncer.update(second * 1s + flicker * 500us, word))
+    }
+
+    events.append(debouncer.update(second * 1s + 500ms, 0))
+  }
+
+  events + debouncer.update(last * 1s + 900ms, 0)
+}
+
 pub const healthy_press: List<Duration> = [0s, 500us, 1ms]
 pub const worn_press: List<Duration> = [0s, 1ms, 2ms, 3ms, 4ms, 5ms, 6ms]
 

@@ -1,7 +1,7 @@
 // Starting afresh when a switch has been replaced.
 
 import debounce { BounceTimes, Debouncer, Event, Input, Method, NotAnInput, Pair, Status }
-import ./helpers { feed, flip, off, on, restart, status_of, watching, without_edges }
+import ./helpers { feed, flip, off, on, press, restart, status_of, watching, without_edges }
 
 const plain = Input { bit: 0 }
 
@@ -16,28 +16,6 @@ const unused = Status {
   baseline: BounceTimes {},
   is_worn: false,
   is_chattering: false,
-}
-
-// Presses some bits on each whole second from `first` to `last`. They flicker every 500us for a
-// bounce, and are released cleanly after 500ms. The last sample is 900ms after the last press.
-fn press(
-  edit debouncer: Debouncer,
-  first: Int,
-  last: Int,
-  bounce: Duration,
-  bits: u64 = 1,
-) -> List<Event> {
-  var events = List<Event>()
-  for second in first..=last {
-    for flicker in 0..=bounce.micros() / 500 {
-      word = if flicker % 2 == 0 { bits } else { 0 }
-      events.append(debouncer.update(second * 1s + flicker * 500us, word))
-    }
-
-    events.append(debouncer.update(second * 1s + 500ms, 0))
-  }
-
-  events + debouncer.update(last * 1s + 900ms, 0)
 }
 
 // Returns a debouncer whose first few bits have worn out, and whose latest sample is at 26s.

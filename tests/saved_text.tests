@@ -3,7 +3,7 @@
 import debounce { BounceTimes, Debouncer, Input, Pair }
 import ../core/history { History, SavedInput }
 import ../core/wear { Wear }
-import ./helpers { feed, operate, status_of, watching }
+import ./helpers { feed, operate, press, restart, status_of, watching, without_edges }
 
 test "a save holds each input's state, and the faults" {
   var button = watching(Input { bit: 0 })
@@ -74,4 +74,37 @@ test "a text that version 1 wrote still resumes" {
   expect status.is_on and status.wait == 12ms and status.changes == 31 and status.glitches == 0
   expect status.recent_bounce == BounceTimes { turning_on: 6ms, turning_off: 2ms }
   expect status.baseline == BounceTimes { turning_on: 1ms, turning_off: 2ms }
+}
+
+// Resumes bit 0 with the defaults, and then restarts it any number of times.
+fn resumed(text: Str, restart_count: Int) -> Debouncer {
+  var button = Debouncer.resume(text, [Input { bit: 0 }], 0s, 0).0
+  for _ in 0..restart_count { expect restart(edit button, [Input { bit: 0 }], 0) == [] }
+  button
+}
+
+// Version 1 saved these with a baseline of 1ms given for turning on. The first has no presses, and
+// the second has 15 of 5ms and then 15 of 3ms.
+const version_1_given =
+  "debounce-history-1:gi6ejv6hBsRp+oJAg2etIsRj7BmoYQAAAIJvUjiPhQsEV0S6dbXHXeDgTwAAAAAAAAAAA"
+    + "AAAAAAAABnoAwAAhQsEV0S6dbXHXeDgTwAAAAAAAAAAAAAAAAAAAOAAAABg:c92dce1e"
+
+const version_1_given_and_worn =
+  "debounce-history-1:gi6ejv6hBsRp+oJAg2etIsRj7Bl8FQAAAIJvUjiPhQsEV0S6dbXHXeAZuAvpD7gLuAu4C"
+    + "7gLuAu4C7gLuAu4C7gLuAu4C7gLuAu4CxnoAwABhQsEV0S6dbXHXeAATwAAAAAAAAAAAAAAAAAAAAAAABg8YcGnu"
+    + "gA=:7bc41855"
+
+test "a baseline that was given to version 1 counts as learned" {
+  var button = resumed(version_1_given_and_worn, each(0, 1))
+  expect status_of(button).baseline.turning_on == 1ms
+  expect without_edges(press(edit button, 1, 1, 3ms)) == []
+  expect button.faults() == [:worn(0)]
+}
+
+test "so it does if it was saved before 15 changes, until the switch is replaced" {
+  var button = resumed(version_1_given, each(0, 1))
+  expect without_edges(press(edit button, 1, 15, 5ms)) == [:flagged(:worn(0), 15.014s)]
+  expect status_of(button).baseline.turning_on == 1ms
+  _ = button.replace_switch(0)
+  expect status_of(button).baseline == BounceTimes {}
 }
