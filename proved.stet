@@ -6,6 +6,7 @@ part proofs/learning_laws
 part proofs/pair_laws
 part proofs/pair_timing
 part proofs/restart_laws
+part proofs/wear_laws
 part proofs/whole_runs
 
 import ./core/contact { Contact }

@@ -132,6 +132,9 @@ pub fn Contact.new(input: Input, is_on: Bool) -> Contact {
   claim result.input == input and result.is_on == is_on and result.burst is none
   claim every fault: Fault { not result.has_fault(fault) }
 
+  // A history only holds what was measured, so it starts with no baseline, whatever is given.
+  claim result.save().wear.baseline() == BounceTimes {}
+
   Contact {
     input,
     reads_on: is_on,
@@ -145,6 +148,7 @@ pub fn Contact.new(input: Input, is_on: Bool) -> Contact {
 pub fn Contact.restore(input: Input, saved: SavedInput, first_reading: Bool) -> Contact {
   require input.has_valid_waits(), input.max_burst >= 0s
   claim result.input == input and result.is_on == saved.is_on and result.burst is none
+  claim result.save().wear == saved.wear
   claim every fault: Fault {
     result.has_fault(fault) == (fault == :worn(input.bit) and saved.wear.is_worn())
   }

@@ -32,15 +32,13 @@ data ModelInput {
   is_chattering: Bool = false,
   // These are for turning off, and then for turning on.
   bounces: [List<Int>; 2] = [[], []],
-  baselines: [Duration?; 2],
   recent: [Duration?; 2] = [none, none],
   is_worn: [Bool; 2] = [false, false],
 }
 
 fn ModelInput.new(input: Input, level: Bool) -> ModelInput {
   aim = (input.first_wait else input.max_wait).micros()
-  baselines = [input.baseline.turning_off, input.baseline.turning_on]
-  ModelInput { input, raw: level, level, aim, baselines }
+  ModelInput { input, raw: level, level, aim }
 }
 
 fn ModelInput.replace_switch(edit self, tick: Int) -> List<Event> {
@@ -144,13 +142,18 @@ fn ModelInput.add_bounce(edit self, bounce: Int) {
   history = @bounces[way]
   if history.size < 15 { return }
 
-  baseline = @baselines[way]?.micros() else history.first_items(15).sorted()[7]
+  baseline = @baseline(way)?.micros() else panic("15 changes give a baseline")
   recent = history.last_items(15).sorted()[7]
   limit = baseline * @input.wear_factor + @input.wear_margin.micros()
   if recent > limit { @is_worn[way] = true }
   if 2 * recent <= baseline + limit { @is_worn[way] = false }
-  @baselines[way] = baseline * 1us
   @recent[way] = recent * 1us
+}
+
+fn ModelInput.baseline(self, way: Int) -> Duration? {
+  given = [@input.baseline.turning_off, @input.baseline.turning_on][way]
+  if given is not none or @bounces[way].size < 15 { return given }
+  @bounces[way].first_items(15).sorted()[7] * 1us
 }
 
 fn ModelInput.status(self) -> Status {
@@ -162,7 +165,7 @@ fn ModelInput.status(self) -> Status {
     changes: @changes,
     glitches: @glitches,
     recent_bounce: BounceTimes { turning_off: @recent[0], turning_on: @recent[1] },
-    baseline: BounceTimes { turning_off: @baselines[0], turning_on: @baselines[1] },
+    baseline: BounceTimes { turning_off: @baseline(0), turning_on: @baseline(1) },
     is_worn: @is_worn.has(true),
     is_chattering: @is_chattering,
   }
@@ -220,10 +223,6 @@ fn Model.restart(edit self, recording: Recording, faults: [Fault]) -> List<Event
       glitches: saved.glitches,
       is_from_restart: fresh.raw != saved.level,
       bounces: saved.bounces,
-      baselines: [
-        fresh.baselines[0] else saved.baselines[0],
-        fresh.baselines[1] else saved.baselines[1],
-      ],
       recent: saved.recent,
       is_worn: saved.is_worn,
     }
