@@ -32,6 +32,8 @@
     refused, and no text causes a panic. A text says which version wrote it.
 12. A replaced switch's bounces never count toward the new one's baseline or wear, even after a restart.
 13. Replacing one switch changes nothing about any other input.
+14. A baseline that I gave in an earlier run never sets this run's limit, unless it's in a version 1
+    text.
 
 ## Other rules
 - A deadline that falls exactly on a sample is met before that sample's word is read.
@@ -57,7 +59,7 @@
   for no time at all, it's flagged again at once.
 - A burst that resuming starts can lengthen the wait, can be flagged as chatter, and becomes the last
   burst. Only that one burst is kept from wear and from shortening the wait, even with `:integrate`.
-- A given baseline replaces the saved one just for its own direction, and is saved in its turn.
+- A given baseline applies just to its own direction, and `status` shows it in place of the learned one.
 - A saved level is on or off, and not a bit's value. So changing `is_active_low` gives an edge.
 - A text whose checksum is right is still refused if no run could have saved it, as with a negative
   bounce, or a count of 2^62 or more.

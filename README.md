@@ -155,11 +155,12 @@ or isn't a history that this version can read. Bad settings are checked first.
 
 - Inputs are matched by bit, and pairs by `first` and `second`. New ones start fresh, and those that
   are no longer listed are dropped.
-- An input keeps its reported level, its wait's aim, its counts, its baselines, its recent bounces and
-  its wear. It has no last burst, and one that was under way is forgotten, uncounted.
+- An input keeps its reported level, its wait's aim, its counts, its learned baselines, its recent
+  bounces and its wear. It has no last burst, and one that was under way is forgotten, uncounted.
 - The new settings apply. For a saved input, `first_wait` is ignored, and the aim is brought between
-  `min_wait` and twice `max_wait`. A `baseline` that you give replaces the saved one. Wear in each
-  direction is next judged at a change in that direction.
+  `min_wait` and twice `max_wait`. Wear in each direction is next judged at a change in that direction.
+- A `baseline` that you give isn't saved, and only applies while your settings give it. Each direction
+  learns its own meanwhile, which applies whenever you give none.
 - If the first word differs from a saved level, that's a flicker at the first sample's time, so `resume`
   itself returns an `:eager` input's edge. That burst's true start wasn't seen, so it isn't measured for
   wear, and can't shorten the wait.
@@ -184,8 +185,8 @@ io.save(history_file, panel.save())
 
 - The input is then like one that has just been started from the latest sample. Its wait is
   `first_wait`, and it has no last burst, changes, glitches or recent bounces.
-- A `baseline` in the present settings still applies, so leave it out if it doesn't suit the new
-  switch. Any other is learned again from the first 15 changes that way.
+- Each direction learns its baseline again from its first 15 changes. A `baseline` in the present
+  settings still applies, so leave it out at the next restart if it doesn't suit the new switch.
 - If the input was worn or chattering, the call returns those clears, dated at the latest sample.
 - Other inputs don't change, and pairs keep their flags and timers.
 - A bit that isn't an input fails with `NotAnInput`, and nothing changes.

@@ -135,13 +135,7 @@ pub fn Contact.new(input: Input, is_on: Bool) -> Contact {
   // A history only holds what was measured, so it starts with no baseline, whatever is given.
   claim result.save().wear.baseline() == BounceTimes {}
 
-  Contact {
-    input,
-    reads_on: is_on,
-    is_on,
-    aim: input.starting_wait(),
-    wear: Wear.new(input.baseline),
-  }
+  Contact { input, reads_on: is_on, is_on, aim: input.starting_wait(), wear: Wear.new() }
 }
 
 // Returns a contact at rest at its saved level. Give it its first reading next, by `update`.
@@ -161,7 +155,7 @@ pub fn Contact.restore(input: Input, saved: SavedInput, first_reading: Bool) -> 
     has_missed_start: first_reading != saved.is_on,
     changes: saved.changes,
     glitches: saved.glitches,
-    wear: saved.wear.with_baseline(input.baseline),
+    wear: saved.wear,
   }
 }
 
@@ -277,7 +271,7 @@ pub fn Contact.status(self) -> Status {
     changes: @changes,
     glitches: @glitches,
     recent_bounce: @wear.recent(),
-    baseline: @wear.baseline(),
+    baseline: @wear.baseline(@input.baseline),
     is_worn: @wear.is_worn(),
     is_chattering: @is_chattering(),
   }

@@ -30,6 +30,7 @@ pub data Input {
   // The wait to start from, unless the input has a saved history. With none, it's max_wait.
   first_wait: Duration? = none,
   // The contact's bounce when it was healthy. What's missing is learned from its first changes.
+  // What's given only applies to this run, and isn't saved.
   baseline: BounceTimes = BounceTimes {},
   // The contact is worn once its typical bounce is over baseline * wear_factor + wear_margin.
   wear_factor: Int = 2,

@@ -11,7 +11,9 @@ const window = 15
 
 // The bounce of a contact's changes in one direction.
 type Trend {
-  baseline: Duration?,
+  // The median of the first lengths. A baseline that's given is never kept here, since it would
+  // then be saved. But a text from version 1 may hold one, even before any lengths.
+  baseline: Duration? = none,
   // The median of `lengths`, once they've all been measured.
   recent: Duration? = none,
   lengths: [Duration; window] = [0s; window],
@@ -25,31 +27,25 @@ pub type Wear { turning_on: Trend, turning_off: Trend }
 pub Trend is Bytes
 pub Wear is Bytes
 
-pub fn Wear.new(baseline: BounceTimes) -> Wear {
-  Wear {
-    turning_on: Trend { baseline: baseline.turning_on },
-    turning_off: Trend { baseline: baseline.turning_off },
-  }
-}
-
-// Returns saved wear, with any baselines that are given in place of its own.
-pub fn Wear.with_baseline(self, given: BounceTimes) -> Wear {
-  Wear {
-    turning_on: Trend { ..@turning_on, baseline: given.turning_on else @turning_on.baseline },
-    turning_off: Trend { ..@turning_off, baseline: given.turning_off else @turning_off.baseline },
-  }
-}
+pub fn Wear.new() -> Wear { Wear { turning_on: Trend {}, turning_off: Trend {} } }
 
 // Records how long the contact bounced on its way to a level.
 pub fn Wear.record(edit self, input: Input, is_on: Bool, bounce: Duration) {
-  edit trend = if is_on { @turning_on } else { @turning_off }
-  trend.record(input, bounce)
+  if is_on {
+    @turning_on.record(input, input.baseline.turning_on, bounce)
+  } else {
+    @turning_off.record(input, input.baseline.turning_off, bounce)
+  }
 }
 
 pub fn Wear.is_worn(self) -> Bool { @turning_on.is_worn or @turning_off.is_worn }
 
-pub fn Wear.baseline(self) -> BounceTimes {
-  BounceTimes { turning_on: @turning_on.baseline, turning_off: @turning_off.baseline }
+// Returns the baselines that are given, and the learned ones for any that aren't.
+pub fn Wear.baseline(self, given: BounceTimes = BounceTimes {}) -> BounceTimes {
+  BounceTimes {
+    turning_on: given.turning_on else @turning_on.baseline,
+    turning_off: given.turning_off else @turning_off.baseline,
+  }
 }
 
 pub fn Wear.recent(self) -> BounceTimes {
@@ -65,16 +61,18 @@ fn Trend.is_possible(self) -> Bool {
   recent == median(@lengths) and @baseline is not none
 }
 
-fn Trend.record(edit self, input: Input, bounce: Duration) {
+fn Trend.record(edit self, input: Input, given: Duration?, bounce: Duration) {
   @lengths[@next_slot] = bounce
   @next_slot = (@next_slot + 1) % window
   if @recent is none and @next_slot != 0 { return }
 
   recent = median(@lengths)
-  baseline = @baseline else recent
-  limit = baseline * input.wear_factor + input.wear_margin
+  learned = @baseline else recent
   @recent = recent
-  @baseline = baseline
+  @baseline = learned
+
+  baseline = given else learned
+  limit = baseline * input.wear_factor + input.wear_margin
 
   // A worn contact has to get halfway back, so that one near its limit isn't flagged over and over.
   @is_worn = recent > if @is_worn { baseline + (limit - baseline) / 2 } else { limit }

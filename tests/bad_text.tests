@@ -3,7 +3,7 @@
 import bytes
 import codec
 import crc
-import debounce { BadText, BounceTimes, Debouncer, Event, Fault, Input, Method, Pair }
+import debounce { BadText, Debouncer, Event, Fault, Input, Method, Pair }
 import ../core/history { History, SavedInput }
 import ../core/wear { Wear }
 import ./helpers {
@@ -88,6 +88,17 @@ test "a text from another version is refused" {
   expect resume(forge(contents, version: each(0, 2, 11))) fails BadText {}
 }
 
+// Returns the wear of a contact that bounced for some time when it was new, and now for 6ms.
+fn worn_since(first_bounce: Duration) -> Wear {
+  var wear = Wear.new()
+  for change in 0..30 {
+    wear.record(plain, true, if change < 15 { first_bounce } else { 6ms })
+  }
+
+  expect wear.is_worn()
+  wear
+}
+
 test "a history that no run could have saved is refused, though its checksum is right" {
   history = worn_history()
   saved = history.inputs[0]
@@ -100,8 +111,8 @@ test "a history that no run could have saved is refused, though its checksum is 
     SavedInput { ..saved, glitches: -1 },
     SavedInput { ..saved, glitches: Int.max_value() },
     SavedInput { ..saved, wear: bounced_backward },
-    SavedInput { ..saved, wear: saved.wear.with_baseline(BounceTimes { turning_on: -1us }) },
-    SavedInput { ..saved, wear: Wear.new(BounceTimes {}) },
+    SavedInput { ..saved, wear: worn_since(-1us) },
+    SavedInput { ..saved, wear: Wear.new() },
   )
   expect resume(History { ..history, inputs: [impossible] }.to_text()) fails BadText {}
   expect resume(History { ..history, inputs: [saved, saved] }.to_text()) fails BadText {}

@@ -140,7 +140,7 @@ test "an input that's dropped starts fresh if it's listed again" {
   expect status_of(button) == status_of(watching(plain))
 }
 
-test "a given baseline replaces the saved one, and is used from the next change that way" {
+test "a given baseline applies in place of the saved one, from the next change that way" {
   var button = watching(plain)
   _ = operate(edit button, 30, 3ms, 3ms)
   input = Input { bit: 0, min_wait: 25ms, baseline: BounceTimes { turning_off: 0s } }

@@ -21,7 +21,7 @@ test "a save holds each input's state, and the faults" {
 }
 
 fn after_one_clean_press() -> Wear {
-  var wear = Wear.new(BounceTimes {})
+  var wear = Wear.new()
   wear.record(Input { bit: 0 }, true, 0s)
   wear
 }
@@ -38,7 +38,7 @@ test "a save of 64 inputs and 64 pairs is under 64KB, with every number at its l
   longest = Duration.from_ms(Int.max_value())
   var history = History { inputs: [], faults: [] }
   for bit in 0..64 {
-    var wear = Wear.new(BounceTimes {})
+    var wear = Wear.new()
     for change in 0..58 { wear.record(Input { bit }, change % 2 == 0, longest) }
     count = Int.max_value()
     history.inputs.push(SavedInput {

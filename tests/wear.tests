@@ -39,7 +39,7 @@ test "a contact that has always bounced a lot isn't getting worse" {
   expect without_edges(operate(edit button, 100, 40ms, 0s)) == []
 }
 
-test "a saved baseline finds wear from before a restart, which clears halfway back" {
+test "a given baseline finds wear from before the first run, which clears halfway back" {
   var button = watching(Input { bit: 0, min_wait: 25ms, baseline: healthy })
   expect without_edges(operate(edit button, 30, 7ms, 1ms)) == [:flagged(:worn(0), 29s + 32ms)]
   expect without_edges(operate(edit button, 30, 4001us, 1ms)) == []
