@@ -108,3 +108,27 @@ test "so it does if it was saved before 15 changes, until the switch is replaced
   _ = button.replace_switch(0)
   expect status_of(button).baseline == BounceTimes {}
 }
+
+// Version 1 saved these after 3 presses of 3ms, and after 27 more that were clean.
+const version_1_learning =
+  "debounce-history-1:gi6ejv6hBsRp+oJAg2etIsRj7BklNAAAAIJvUjiPhQsEV0S6dbXHXeDg6Q+4C7gLuAsAA"
+    + "AAAAAAAAAAAAAAAAAAAAAAAAAAAAADgAwCFCwRXRLp1tcdd4OBPAAAAAAAAAAAAAAAAAAAA4AMABmA=:286660f8"
+
+const version_1_learned =
+  "debounce-history-1:gi6ejv6hBsRp+oJAg2etIsRj7BnVBwAAAIJvUjiPhQsEV0S6dbXHXeAATwAAAAAAAAAAA"
+    + "AAAAAAAAAAAAIULBFdEunW1x13gAE8AAAAAAAAAAAAAAAAAAAAAAAAYPGA=:7cfcf00e"
+
+test "a baseline that version 1 learned keeps its limit, until the switch is replaced" {
+  var button = resumed(version_1_learned, each(0, 1, 2))
+  expect without_edges(press(edit button, 1, 15, 5ms)) == [:flagged(:worn(0), 8.014s)]
+
+  _ = button.replace_switch(0)
+  events = press(edit button, 16, 18, 3ms) + press(edit button, 19, 30, 0s)
+  expect without_edges(events + press(edit button, 31, 45, 5ms)) == []
+}
+
+test "a baseline that version 1 had yet to learn allows for the bounces that it saw" {
+  var button = resumed(version_1_learning, each(0, 1))
+  expect without_edges(press(edit button, 1, 12, 0s) + press(edit button, 13, 27, 5ms)) == []
+  expect without_edges(press(edit button, 28, 42, 6ms)) == [:flagged(:worn(0), 35.01675s)]
+}
