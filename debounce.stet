@@ -152,6 +152,11 @@ pub fn Debouncer.resume(
     }
   }
 
+  claim if succeeds and History.from_text(text) is some(history) {
+    result.0.contacts.size == inputs.size
+      and every index, contact in result.0.contacts { has_resumed(contact, inputs[index], history) }
+  }
+
   // Bad settings are reported ahead of bad text.
   _ = Debouncer.new(inputs, now, word, pairs)
   history = History.from_text(text) else fail BadText {}
@@ -196,6 +201,12 @@ fn Debouncer.restore(
   claim if succeeds { result.now == now }
   claim if succeeds {
     every input in inputs { result.level(input.bit) == history.level(input, word) }
+  }
+
+  claim if succeeds {
+    result.contacts.size == inputs.size and every index, contact in result.contacts {
+      contact.burst is none and has_resumed(contact, inputs[index], history)
+    }
   }
 
   claim if succeeds {
@@ -377,6 +388,10 @@ pub fn Debouncer.save(self) -> Text {
       and every bit: Bit { history.input(bit)?.is_on == @level(bit) }
   }
 
+  claim if History.from_text(result) is some(history) {
+    every contact in @contacts { history.input(contact.input.bit)?.wear == contact.wear }
+  }
+
   History { inputs: @contacts.map(contact => contact.save()), faults: @faults() }.to_text()
 }
 
@@ -541,6 +556,12 @@ spec fn starts_alone(
     and inputs.first_where(input => input.bit == pair.first) is some(first)
     and inputs.first_where(input => input.bit == pair.second) is some(second)
     and watch == PairWatch.new(pair, now, first.reads_on(word), second.reads_on(word))
+}
+
+// Whether a contact has its new settings, and whatever those are, just the wear that was saved.
+spec fn has_resumed(contact: Contact, input: Input, history: History) -> Bool {
+  contact.input == input
+    and if history.input(input.bit) is some(saved) { contact.wear == saved.wear }
 }
 
 // Whether a sample left a contact as its own bit alone would have, and gave it just those events.

@@ -66,7 +66,7 @@ pub type Contact {
   last_burst: Burst? = none,
   changes: Int = 0,
   glitches: Int = 0,
-  wear: Wear,
+  pub readonly wear: Wear,
 }
   claim 0s < @input.min_wait <= learning.wait_for(@input, @aim) <= @input.max_wait
   claim @input.has_valid_waits() and @input.max_burst >= 0s
@@ -133,7 +133,7 @@ pub fn Contact.new(input: Input, is_on: Bool) -> Contact {
   claim every fault: Fault { not result.has_fault(fault) }
 
   // A history only holds what was measured, so it starts with no baseline, whatever is given.
-  claim result.save().wear.baseline() == BounceTimes {}
+  claim result.wear.baseline() == BounceTimes {}
 
   Contact { input, reads_on: is_on, is_on, aim: input.starting_wait(), wear: Wear.new() }
 }
@@ -142,7 +142,7 @@ pub fn Contact.new(input: Input, is_on: Bool) -> Contact {
 pub fn Contact.restore(input: Input, saved: SavedInput, first_reading: Bool) -> Contact {
   require input.has_valid_waits(), input.max_burst >= 0s
   claim result.input == input and result.is_on == saved.is_on and result.burst is none
-  claim result.save().wear == saved.wear
+  claim result.wear == saved.wear
   claim every fault: Fault {
     result.has_fault(fault) == (fault == :worn(input.bit) and saved.wear.is_worn())
   }
@@ -207,6 +207,9 @@ pub fn Contact.update(edit self, now: Duration, reads_on: Bool) -> List<Event> {
   }
 
   claim @handover == if is_due(before.deadline(), now) { none } else { before.handover }
+
+  // Only a burst that ends is measured.
+  claim if not is_due(before.deadline(), now) { @wear == before.wear }
 
   // A reading that repeats the last one can be skipped until the deadline.
   claim if reads_on == before.reads_on and not is_due(before.deadline(), now) {

@@ -40,6 +40,10 @@ pub fn Wear.record(edit self, input: Input, is_on: Bool, bounce: Duration) {
 
 pub fn Wear.is_worn(self) -> Bool { @turning_on.is_worn or @turning_off.is_worn }
 
+pub fn Wear.is_worn_toward(self, is_on: Bool) -> Bool {
+  if is_on { @turning_on.is_worn } else { @turning_off.is_worn }
+}
+
 // Returns the baselines that are given, and the learned ones for any that aren't.
 pub fn Wear.baseline(self, given: BounceTimes = BounceTimes {}) -> BounceTimes {
   BounceTimes {

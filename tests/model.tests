@@ -144,15 +144,19 @@ fn ModelInput.add_bounce(edit self, bounce: Int) {
 
   baseline = @baseline(way)?.micros() else panic("15 changes give a baseline")
   recent = history.last_items(15).sorted()[7]
-  limit = baseline * @input.wear_factor + @input.wear_margin.micros()
+  rough = if @given(way) is none { history.first_items(15).sorted().reversed()[2] } else { 0 }
+  limit = @input.wear_margin.micros() + max(baseline * @input.wear_factor, rough)
   if recent > limit { @is_worn[way] = true }
   if 2 * recent <= baseline + limit { @is_worn[way] = false }
   @recent[way] = recent * 1us
 }
 
+fn ModelInput.given(self, way: Int) -> Duration? {
+  [@input.baseline.turning_off, @input.baseline.turning_on][way]
+}
+
 fn ModelInput.baseline(self, way: Int) -> Duration? {
-  given = [@input.baseline.turning_off, @input.baseline.turning_on][way]
-  if given is not none or @bounces[way].size < 15 { return given }
+  if @given(way) is not none or @bounces[way].size < 15 { return @given(way) }
   @bounces[way].first_items(15).sorted()[7] * 1us
 }
 
