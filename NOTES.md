@@ -34,6 +34,8 @@
 13. Replacing one switch changes nothing about any other input.
 14. A baseline that I gave in an earlier run never sets this run's limit, unless it's in a version 1
     text.
+15. With a newly learned baseline, a direction only becomes worn if its recent bounce is longer than the
+    third longest of its first 15, across restarts too.
 
 ## Other rules
 - A deadline that falls exactly on a sample is met before that sample's word is read.
@@ -45,7 +47,6 @@
 - Eager's edge that takes back a glitch keeps its burst's date, so only `confirmed_at` tells the
   two edges' times apart.
 - A glitch can lengthen a wait, but never shortens it.
-- A worn contact is cleared once its bounce is halfway back from its limit to its baseline.
 - Glitches are counted, but aren't taken for wear, since they may come from outside the contact.
 - A pair's disagreement is timed from confirmations, or from the first sample if it starts out
   disagreeing. After a restart that goes by saved levels, even for a pair that's newly listed.
@@ -60,6 +61,8 @@
 - A burst that resuming starts can lengthen the wait, can be flagged as chatter, and becomes the last
   burst. Only that one burst is kept from wear and from shortening the wait, even with `:integrate`.
 - A given baseline applies just to its own direction, and `status` shows it in place of the learned one.
+- A direction with no baseline in a version 1 text learns one as in any new run, with the changes that
+  the text holds among its first 15.
 - A saved level is on or off, and not a bit's value. So changing `is_active_low` gives an edge.
 - A text whose checksum is right is still refused if no run could have saved it, as with a negative
   bounce, or a count of 2^62 or more.

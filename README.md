@@ -48,6 +48,9 @@ counter that wraps, unwrap it first. Each word is taken to hold until the next, 
   poll less often, raise `min_wait` and `wear_margin` to twice your interval or more.
 - **Sample on each change,** and at `next_deadline`.
 
+Polling can still, rarely, flag a healthy switch as worn, if it saw little of the bounce in the first
+15 changes and sees more of it later.
+
 For more than 64 inputs, use a Debouncer for each word.
 
 ## Inputs
@@ -81,8 +84,8 @@ A long bounce can be cut into several bursts in the same way, and only the one t
 is judged for wear, since the others may be spikes. So a small `max_wait` can hide wear from
 `:integrate`: at 5ms, a bounce of brief dropouts that grows from 2ms to 50ms is never flagged. To
 avoid that, set `max_wait` above the whole length of the longest bounce that a worn contact may have,
-from its first flicker to its last, and not just above its longest pause. That will be more than
-`baseline * wear_factor + wear_margin`. If your presses are too short for such a wait, use `:settle`.
+from its first flicker to its last, and not just above its longest pause. That will be more than its
+[limit for wear](#faults). If your presses are too short for such a wait, use `:settle`.
 
 The readings can't tell a spike from a flicker. So spikes near a change count as its bounce: they can
 date it early, and can make the contact look worn. A spike that comes with the change, or just after
@@ -107,9 +110,14 @@ Each is flagged once when it appears, and cleared once when it goes. Edges are r
 
 | Fault | When |
 |-|-|
-| `:worn(bit)` | The median bounce of the last 15 changes in one direction is over `baseline * wear_factor + wear_margin`. Unless you give one, the baseline is the median of the first 15. |
+| `:worn(bit)` | The median bounce of the last 15 changes in one direction is over that direction's limit. See below. |
 | `:chattering(bit)` | A burst has flickered for longer than `max_burst`. |
 | `:disagreeing(first, second)` | The reported levels of a `Pair { first, second, should_be, timeout }` haven't been `:same` or `:opposite`, as they should be, for its `timeout`. Allow in that for a contact's bounce and `max_wait`. |
+
+Each direction learns a baseline, which is the median bounce of its switch's first 15 changes that way.
+Its limit is `wear_margin` plus the larger of `baseline * wear_factor` and the third longest of those 15.
+If you give a baseline, the limit is just `baseline * wear_factor + wear_margin`. Wear clears once the
+bounce is halfway back from the limit to the baseline.
 
 A pair's timer starts again when its contacts agree, unless they part at that same instant. An
 `:eager` glitch is reported, so it counts as agreeing, and a stuck `:eager` contact on a spiky line
@@ -149,9 +157,13 @@ fn main() {
 reported after it. To make that rare, save after each call that returns any, and when you stop.
 
 The text is one line of printable ASCII, and is under 64KB for 64 inputs and 64 pairs. It starts with
-`debounce-history-1:`, which gives its format's version, and ends with a checksum. `resume` ignores
+`debounce-history-2:`, which gives its format's version, and ends with a checksum. `resume` ignores
 white space around it, and fails with `BadText` if it's empty, is cut short, has a character changed
 or isn't a history that this version can read. Bad settings are checked first.
+
+A text that starts with `debounce-history-1:` still resumes. A baseline in it counts as learned, even
+if you had given it. That keeps the limit `baseline * wear_factor + wear_margin` until the switch is
+replaced, however often it's saved again.
 
 - Inputs are matched by bit, and pairs by `first` and `second`. New ones start fresh, and those that
   are no longer listed are dropped.

@@ -121,7 +121,8 @@ pub fn History.clears(self, kept: [Fault], now: Duration) -> List<Event> {
 
 // A text is this header, the history in base64, a colon, and a checksum of all of those. Change the
 // header's number if a saved type changes, and go on reading the old one.
-const header = "debounce-history-1:"
+const header = "debounce-history-2:"
+const version_1_header = "debounce-history-1:"
 const checksum_size = 8
 
 pub fn History.to_text(self) -> Text {
@@ -135,12 +136,20 @@ pub fn History.from_text(text: [u8]) -> History? {
   claim never panics
   claim if result is some(history) { history.is_consistent() }
 
-  history = try bytes.try_decode<History>(try unwrap(text))
+  if unwrap(text, header) is some(contents) { return decode(contents) }
+
+  // Version 1 only lacks an optional field.
+  history = try decode(try unwrap(text, version_1_header))
+  if history.inputs.all(saved => saved.wear.could_be_from_version_1()) { history } else { none }
+}
+
+fn decode(contents: [u8]) -> History? {
+  history = try bytes.try_decode<History>(contents)
   if history.is_possible() { history } else { none }
 }
 
 fn wrap(contents: [u8]) -> Text {
-  claim unwrap(result) == contents
+  claim unwrap(result, header) == contents
 
   encoded = codec.base64_with(contents, codec.base64_standard)
   body = header + encoded + ":"
@@ -151,14 +160,14 @@ fn wrap(contents: [u8]) -> Text {
   text
 }
 
-// Returns none unless the text is just as `wrap` writes it, apart from white space around it. One
-// that's cut short doesn't have its second colon in the right place.
-fn unwrap(text: [u8]) -> List<u8>? {
+// Returns none unless the text is just as `wrap` writes it with some header, apart from white space
+// around it. One that's cut short doesn't have its second colon in the right place.
+fn unwrap(text: [u8], expected_header: Str) -> List<u8>? {
   line = unicode.trim(try text.utf8()).bytes
   body = try line.slice(0, line.size - checksum_size)
   if line[body.size..] != checksum(body).bytes { return none }
 
-  encoded = try (try body.strip_prefix(header)).strip_suffix(":")
+  encoded = try (try body.strip_prefix(expected_header)).strip_suffix(":")
   codec.from_base64_exact(encoded, codec.base64_standard)
 }
 

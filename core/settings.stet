@@ -32,7 +32,8 @@ pub data Input {
   // The contact's bounce when it was healthy. What's missing is learned from its first changes.
   // What's given only applies to this run, and isn't saved.
   baseline: BounceTimes = BounceTimes {},
-  // The contact is worn once its typical bounce is over baseline * wear_factor + wear_margin.
+  // The contact is worn once its typical bounce is over baseline * wear_factor + wear_margin. With
+  // a learned baseline, it also has to be over the third longest of the first 15, plus wear_margin.
   wear_factor: Int = 2,
   // Keep this at twice your polling interval or more, since no shorter bounce can be measured.
   wear_margin: Duration = 2ms,

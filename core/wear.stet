@@ -14,6 +14,8 @@ type Trend {
   // The median of the first lengths. A baseline that's given is never kept here, since it would
   // then be saved. But a text from version 1 may hold one, even before any lengths.
   baseline: Duration? = none,
+  // The third longest of those first lengths. It's none beside a baseline from version 1.
+  third_longest: Duration? = none,
   // The median of `lengths`, once they've all been measured.
   recent: Duration? = none,
   lengths: [Duration; window] = [0s; window],
@@ -56,13 +58,34 @@ pub fn Wear.recent(self) -> BounceTimes {
   BounceTimes { turning_on: @turning_on.recent, turning_off: @turning_off.recent }
 }
 
+// Whether a new switch's first changes toward a level, up to 15, bounced for these lengths.
+pub spec fn Wear.began_with(self, is_on: Bool, first: [Duration]) -> Bool {
+  trend = if is_on { @turning_on } else { @turning_off }
+  if first.size < window {
+    trend.baseline is none
+      and trend.recent is none
+      and trend.next_slot == first.size
+      and every index, length in first { trend.lengths[index] == length }
+  } else {
+    first.size == window
+      and trend.baseline is not none
+      and trend.third_longest is some(seen)
+      and first.count(length => length > seen) <= 2
+  }
+}
+
 // Returns whether recording bounces could have led to this, which a text may only pretend.
 pub fn Wear.is_possible(self) -> Bool { @turning_on.is_possible() and @turning_off.is_possible() }
 
+pub fn Wear.could_be_from_version_1(self) -> Bool {
+  @turning_on.third_longest is none and @turning_off.third_longest is none
+}
+
 fn Trend.is_possible(self) -> Bool {
   if @lengths.any(length => length < 0s) or (@baseline else 0s) < 0s { return false }
-  recent = @recent else return not @is_worn
-  recent == median(@lengths) and @baseline is not none
+  recent = @recent else return not @is_worn and @third_longest is none
+  baseline = @baseline else return false
+  recent == median(@lengths) and (@third_longest else baseline) >= baseline
 }
 
 fn Trend.record(edit self, input: Input, given: Duration?, bounce: Duration) {
@@ -73,10 +96,14 @@ fn Trend.record(edit self, input: Input, given: Duration?, bounce: Duration) {
   recent = median(@lengths)
   learned = @baseline else recent
   @recent = recent
+  if @baseline is none { @third_longest = third_longest(@lengths) }
   @baseline = learned
 
+  // Polling may only sometimes see a bounce, so a learned median can be far below the real one.
   baseline = given else learned
-  limit = baseline * input.wear_factor + input.wear_margin
+  var allowed = baseline * input.wear_factor
+  if given is none and @third_longest is some(seen) { allowed = max(allowed, seen) }
+  limit = allowed + input.wear_margin
 
   // A worn contact has to get halfway back, so that one near its limit isn't flagged over and over.
   @is_worn = recent > if @is_worn { baseline + (limit - baseline) / 2 } else { limit }
@@ -85,4 +112,11 @@ fn Trend.record(edit self, input: Input, given: Duration?, bounce: Duration) {
 fn median(take lengths: [Duration; window]) -> Duration {
   lengths.sort()
   lengths[window / 2]
+}
+
+fn third_longest(take lengths: [Duration; window]) -> Duration {
+  claim (old lengths).count(length => length > result) <= 2
+
+  lengths.sort()
+  lengths[window - 3]
 }

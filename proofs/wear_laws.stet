@@ -35,6 +35,8 @@ pub fn wear_is_beyond_first_bounces(changes: [Change], last: Change) -> Verdict 
 
   var wear = Wear.new(), first = List<Duration>()
   for change in changes {
+    invariant wear.began_with(last.is_on, first)
+
     wear.record(change.input, change.is_on, change.bounce)
     if change.is_on == last.is_on and first.size < 15 { first.push(change.bounce) }
   }

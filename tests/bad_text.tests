@@ -73,7 +73,7 @@ test "a saved input's first_wait still has to be valid" {
 }
 
 // Returns a text with a right checksum.
-fn forge(contents: [u8], version: Int = 1) -> Text {
+fn forge(contents: [u8], version: Int = 2) -> Text {
   body = "debounce-history-{version}:{codec.base64(contents)}:"
   body + codec.hex(crc.crc32(0, body).be_bytes())
 }
@@ -85,7 +85,7 @@ fn worn_history() -> History {
 test "a text from another version is refused" {
   contents = bytes.encode(worn_history())
   expect forge(contents) == worn_text()
-  expect resume(forge(contents, version: each(0, 2, 11))) fails BadText {}
+  expect resume(forge(contents, version: each(0, 1, 3, 11, 22))) fails BadText {}
 }
 
 // Returns the wear of a contact that bounced for some time when it was new, and now for 6ms.
@@ -116,6 +116,18 @@ test "a history that no run could have saved is refused, though its checksum is 
   )
   expect resume(History { ..history, inputs: [impossible] }.to_text()) fails BadText {}
   expect resume(History { ..history, inputs: [saved, saved] }.to_text()) fails BadText {}
+}
+
+test "so is a third longest bounce that's below its baseline" {
+  var wear = Wear.new()
+  for change in 0..30 {
+    wear.record(plain, true, if change < 3 { 3ms } else { 1ms })
+  }
+
+  saved = SavedInput { ..worn_history().inputs[0], wear }
+  contents = bytes.encode(History { inputs: [saved], faults: [] })
+  _ = resume(forge(contents.replace(bytes.encode(3ms), bytes.encode(1ms))))
+  expect resume(forge(contents.replace(bytes.encode(3ms), bytes.encode(999us)))) fails BadText {}
 }
 
 test "so is a list of faults that no run could have given" {

@@ -30,7 +30,7 @@ test "a save is one line of printable text, which starts with its version" {
   var button = watching(Input { bit: 0 })
   _ = operate(edit button, each(0, 1, 2, 40), 3ms, 1ms)
   text = button.save()
-  expect text.starts_with("debounce-history-1:")
+  expect text.starts_with("debounce-history-2:")
   expect text.bytes.all(byte => byte is '!'..='~')
 }
 
@@ -131,4 +131,15 @@ test "a baseline that version 1 had yet to learn allows for the bounces that it 
   var button = resumed(version_1_learning, each(0, 1))
   expect without_edges(press(edit button, 1, 12, 0s) + press(edit button, 13, 27, 5ms)) == []
   expect without_edges(press(edit button, 28, 42, 6ms)) == [:flagged(:worn(0), 35.01675s)]
+}
+
+// Version 2 saved this after the same presses as version_1_learned. Don't regenerate it either.
+const version_2_text =
+  "debounce-history-2:gi6ejv6hBsRp+oJAg2etIsRj7BnVBwAAAIJvUjiPhgsETEJXRLp1tcdd4AAZuAtPAAAAA"
+    + "AAAAAAAAAAAAAAAAAAAhgsETEJXRLp1tcdd4AAATwAAAAAAAAAAAAAAAAAAAAAAABg8YA==:462dfd20"
+
+test "a text that version 2 wrote still resumes, with its limit" {
+  var button = resumed(version_2_text, 0)
+  expect without_edges(press(edit button, 1, 15, 5ms)) == []
+  expect without_edges(press(edit button, 16, 30, 6ms)) == [:flagged(:worn(0), 23.01675s)]
 }
