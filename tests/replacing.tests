@@ -146,10 +146,35 @@ test "a pair hears of a change that was under way" {
   expect door.update(2s, 3) == [on(1, 1s, 1025ms), :cleared(:disagreeing(0, 1), 1025ms)]
 }
 
-test "a burst that's back at the reported level is forgotten" {
+test "a burst that's back at the reported level goes on, but isn't the new switch's" {
   var button = watching(plain)
   expect feed(edit button, [(1000, 1), (1001, 0)]) + button.replace_switch(0) == []
+  expect status_of(button) == Status { ..unused, is_bouncing: true }
+  expect button.next_deadline == 1026ms
+  expect button.update(1026ms, 0) == []
   expect status_of(button) == unused and button.next_deadline is none
+}
+
+test "a press gives one edge, whichever of its flickers the replacement follows" {
+  method = each(Method.all)
+  var button = watching(Input { bit: 0, method })
+  samples: List<(Int, u64)> = [(1000, 1), (1001, 0), (1002, 1), (1003, 0), (1004, 1), (2000, 1)]
+  seen = each(1..=5)
+  events = feed(edit button, samples[..seen])
+    + button.replace_switch(0)
+    + feed(edit button, samples[seen..])
+  expect events == [on(0, 1s, if method is :eager { 1s } else { 1029ms })]
+  expect status_of(button) == Status { ..unused, is_on: true }
+}
+
+test "chatter that outlasts a replacement is still one burst" {
+  var button = watching(plain)
+  samples = List.filled_by(2501, index => (1000 + index, u64(1 - index % 2)))
+  expect feed(edit button, samples[..1004]) == [:flagged(:chattering(0), 2.001s)]
+  expect button.replace_switch(0) == [:cleared(:chattering(0), 2.003s)]
+  expect feed(edit button, samples[1004..]) == [:flagged(:chattering(0), 3.004s)]
+  expect button.update(4s, 1) == [on(0, 1s, 3.525s), :cleared(:chattering(0), 3.525s)]
+  expect status_of(button) == Status { ..unused, is_on: true }
 }
 
 test "chatter is cleared at either level, and the new switch's is timed from the replacement" {
