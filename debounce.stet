@@ -305,7 +305,7 @@ pub fn Debouncer.replace_switch(edit self, bit: Bit) -> List<Event> fails NotAnI
   claim @contacts.size == old @contacts.size
   claim every index, before in old @contacts {
     if before.input.bit == bit {
-      started_afresh(before, @word, @contacts[index])
+      started_afresh(before, @contacts[index])
     } else {
       identical(@contacts[index], before)
     }
@@ -576,11 +576,11 @@ spec fn acted_alone(
   identical(after, alone.0) and events_of(:input(before.input.bit), events) == alone.1
 }
 
-// Whether a contact is like one that has just been started from a word. If it has yet to report
-// that word's level, it has the same empty history, but keeps its burst as the old switch's.
-spec fn started_afresh(before: Contact, word: u64, after: Contact) -> Bool {
+// Whether a contact is like one that has just been started at its reported level. If a burst was
+// under way, it has the same empty history, but keeps that burst as the old switch's.
+spec fn started_afresh(before: Contact, after: Contact) -> Bool {
   fresh = Contact.new(before.input, before.is_on)
-  if before.is_on == before.input.reads_on(word) { return identical(after, fresh) }
+  if before.burst is none { return identical(after, fresh) }
   identical(after.save(), fresh.save())
     and after.input == before.input
     and after.burst == before.burst

@@ -199,6 +199,30 @@ pub fn held_level_outlasts_replacement(
   _ = contact.update(later, reading.is_on)
 }
 
+// A switch is replaced at any point in a burst. For as long as that burst would have gone on
+// without the replacement, it does so with it, and the new switch's history stays empty.
+pub fn replacement_never_splits_burst(
+  edit contact: Contact,
+  replaced_at: Duration,
+  readings: [Reading],
+) -> Contact {
+  proved require contact.is_valid_at(replaced_at), follow(replaced_at, readings)
+  proved require contact.burst is not none
+  claim result.burst == contact.burst and result.is_on == contact.is_on
+  claim result.handover is not none
+  claim identical(result.save(), Contact.new(contact.input, contact.is_on).save())
+
+  var replaced = contact
+  _ = replaced.replace_switch(replaced_at)
+  for reading in readings {
+    if contact.deadline() is some(end) and end <= reading.at { break }
+    _ = contact.update(reading.at, reading.is_on)
+    _ = replaced.update(reading.at, reading.is_on)
+  }
+
+  replaced
+}
+
 // Noise on other bits never reaches an input.
 pub proof fn other_bits_are_ignored(input: Input, word: u64, noise: u64) {
   require (noise & (u64(1) << input.bit)) == 0

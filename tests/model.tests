@@ -45,7 +45,7 @@ fn ModelInput.replace_switch(edit self, tick: Int) -> List<Event> {
   var events = List<Event>(), fresh = ModelInput.new(@input, @raw)
   announce(:worn(@input.bit), @is_worn.has(true), false, tick, edit events)
   announce(:chattering(@input.bit), @is_chattering, false, tick, edit events)
-  if @level != @raw {
+  if @flickers.size > 0 {
     fresh.level = @level
     fresh.flickers = @flickers
     fresh.counters = @counters
