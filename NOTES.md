@@ -1,11 +1,7 @@
 # Notes
 
 ## Open questions
-- What should replacing a switch do in the middle of a burst, if the latest word differs from the
-  reported level? An input that's just been started takes its level from that word with no edge, which
-  would break rules 1 and 5. Starting the burst again, as resuming does, would break rules 2 and 5. So
-  for now the input keeps its reported level, and that burst goes on only to decide its edge, as
-  README.md describes. Any other burst is forgotten.
+None.
 
 ## Rules that must always hold
 1. I never get two "on" edges or two "off" edges in a row from one input. That holds over any number
@@ -36,6 +32,7 @@
     text.
 15. With a newly learned baseline, a direction only becomes worn if its recent bounce is longer than the
     third longest of its first 15, across restarts too.
+16. A replacement never splits a burst, and no part of that burst counts as the new switch's.
 
 ## Other rules
 - A deadline that falls exactly on a sample is met before that sample's word is read.

@@ -186,7 +186,7 @@ replaced, however often it's saved again.
 ## Replacing a switch
 Call `replace_switch(bit)` whenever you fit a new switch, whether or not the old one was flagged.
 Otherwise the new one is judged by the old one's history, even after a restart. Call it once you've
-finished fitting and have taken a sample, since later flickers are taken for the new switch's. If you
+finished fitting and have taken a sample, since later bursts are taken for the new switch's. If you
 fitted it while the program was stopped, call it just after `resume`. Then save, even if it returned
 no events, since an older text still has the old switch's history.
 
@@ -203,11 +203,10 @@ io.save(history_file, panel.save())
 - Other inputs don't change, and pairs keep their flags and timers.
 - A bit that isn't an input fails with `NotAnInput`, and nothing changes.
 
-A burst that's under way is forgotten, unless the latest word differs from the reported level. Then
-an edge may be owed, so the input keeps its reported level, and the burst goes on. Any edge comes from
-a later `update`, dated from the burst's first flicker. That burst goes by the longer of the old wait
-and `first_wait`, though `status` shows `first_wait`. It isn't counted, measured or learned from, and
-it's only chatter if it flickers for longer than `max_burst` after the replacement.
+A burst that's under way goes on, and the input keeps its reported level. Any edge that's still to come
+is dated from the burst's first flicker. That burst goes by the longer of the old wait and
+`first_wait`, though `status` shows `first_wait`. It isn't counted, measured or learned from, and it's
+only chatter if it flickers for longer than `max_burst` after the replacement.
 
 ## What's proved
 Unless a rule mentions restarts or replacements, it's proved for a run that begins with `new` and has
@@ -256,9 +255,9 @@ no replacements. Other runs are compared with a model in the tests.
   If you never sample later than it, you get each event at the time that it's confirmed.
 - `resume` fails with a `SetupError` for exactly the settings that `new` refuses, whatever the text. Its
   events are all confirmed at the first sample's time. No text makes reading it panic.
-- `replace_switch` leaves an input as `new` would start it from the latest word. If that word differs
-  from the reported level, the input still gets an empty history, but keeps its level and its burst.
-  That burst adds nothing to the new history.
+- `replace_switch` leaves an input as `new` would start it from the latest word. If a burst is under
+  way, the input still gets an empty history, but keeps its level and its burst. That burst goes on for
+  at least as long as it would have, and adds nothing to the new history.
 - `replace_switch` clears only that input's own faults, at the latest sample's time, and changes nothing
   about any other input or any pair. It refuses only a bit that isn't an input, and then nothing changes.
 - No index or sum in this package can panic, unless a count of flickers, changes or glitches reaches

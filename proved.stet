@@ -214,7 +214,16 @@ pub fn replacement_never_splits_burst(
 
   var replaced = contact
   _ = replaced.replace_switch(replaced_at)
-  for reading in readings {
+  for index, reading in readings {
+    invariant contact.is_valid_at(time_before(replaced_at, readings, index))
+    invariant replaced.is_valid_at(time_before(replaced_at, readings, index))
+    invariant contact.burst is not none and replaced.burst == contact.burst
+    invariant replaced.input == contact.input and replaced.wait() >= contact.wait()
+    invariant replaced.reads_on == contact.reads_on and replaced.is_on == contact.is_on
+    invariant replaced.credit == contact.credit and replaced.other_credit == contact.other_credit
+    invariant replaced.handover is not none
+    invariant identical(replaced.save(), Contact.new(contact.input, contact.is_on).save())
+
     if contact.deadline() is some(end) and end <= reading.at { break }
     _ = contact.update(reading.at, reading.is_on)
     _ = replaced.update(reading.at, reading.is_on)

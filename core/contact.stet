@@ -239,10 +239,11 @@ pub fn Contact.replace_switch(edit self, now: Duration) -> List<Event> {
   if @is_chattering() { events.push(:cleared(:chattering(@input.bit), now)) }
 
   fresh = Contact.new(@input, @is_on)
-  self = if @reads_on == @is_on {
+  self = if @burst is none {
     fresh
   } else {
-    // An edge may be owed, so the burst goes on. A shorter wait could have run out already.
+    // The burst goes on at either level, or the rest of it would pass for another change. A shorter
+    // wait could have run out already.
     Contact {
       ..fresh,
       reads_on: @reads_on,
