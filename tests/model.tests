@@ -113,7 +113,8 @@ fn ModelInput.finish(edit self, tick: Int, edit events: List<Event>) {
   if @flickers.size % 2 == 1 and not @is_from_restart {
     @aim = (7 * @aim + target) / 8
     was_worn = @is_worn.has(true)
-    @add_bounce(bounce)
+    is_continued = learned_from.size > @flickers.size
+    if not (is_continued and @is_worn[Int(@level)]) { @add_bounce(bounce) }
     announce(:worn(@input.bit), was_worn, @is_worn.has(true), tick, edit events)
   }
 

@@ -1,6 +1,6 @@
 // A contact that's flagged as worn, and goes on getting worse.
 
-import debounce { Debouncer, Event, Input }
+import debounce { Debouncer, Event, Input, Method }
 import ./helpers { flip, status_of, watching, without_edges }
 
 const integrating = Input { bit: 0, method: :integrate }
@@ -33,4 +33,19 @@ test "integrate keeps the flag of a contact whose bounce outgrows one burst, unt
   expect press_roughly(edit button, 31, 130, 32) == []
   expect status_of(button).changes == 260 and status_of(button).recent_bounce.turning_on == 10ms
   expect press_roughly(edit button, 131, 145, 1) == [:cleared(:worn(0), 138.009474s)]
+}
+
+type LongerMs = Int where 10 <= it <= 200
+type TouchMicros = Int where 1 <= it <= 999
+
+test "a worn contact is never cleared while its bounce is as long as when it was flagged" (
+  spells: [(LongerMs, TouchMicros); 3],
+) {
+  var button = watching(Input { bit: 0, method: each(Method.all) })
+  events = press_roughly(edit button, 1, 15, 1) + press_roughly(edit button, 16, 30, 10)
+  expect events is [:flagged(:worn(0), _)]
+  for index, (bounce_ms, touch) in spells {
+    first = 31 + 10 * index
+    expect press_roughly(edit button, first, first + 9, bounce_ms, touch * 1us) == []
+  }
 }
