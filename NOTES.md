@@ -45,6 +45,8 @@ None.
   two edges' times apart.
 - A glitch can lengthen a wait, but never shortens it.
 - Glitches are counted, but aren't taken for wear, since they may come from outside the contact.
+- With `:integrate`, a worn direction stays flagged for as long as spikes come less than `max_wait`
+  before each change that way, since none of those changes is judged.
 - A pair's disagreement is timed from confirmations, or from the first sample if it starts out
   disagreeing. After a restart that goes by saved levels, even for a pair that's newly listed.
 - A pair's timer starts again whenever its contacts agree for any length of time, however brief.

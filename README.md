@@ -100,7 +100,8 @@ With `:integrate`, a burst that starts less than `max_wait` after the previous o
 continues the same bounce. The wait then learns from the time between that bounce's first flicker and
 this burst's last, in place of the burst's length. Any number of changes and glitches can join like
 this, so a line with endless spikes stays at `max_wait`. Dates, the last burst, the counts, wear and
-chatter all go by single bursts.
+chatter all go by single bursts. But while a direction is worn, a change that way isn't recorded or
+judged for wear if its burst continues a bounce, since the end of a long bounce looks like a short one.
 
 A pause that outlasts the wait cuts a bounce in two. So the first rough change after many clean ones
 can be dated late, or give extra edges. If that matters, raise `min_wait`.

@@ -375,16 +375,20 @@ fn Contact.end_burst(edit self, burst: Burst, ended_at: Duration) -> List<Event>
     @aim = learning.after_partial_bounce(@input, @aim, whole_bounce)
   } else {
     @aim = learning.after_change(@input, @aim, whole_bounce)
-    if @judge_wear(burst.length(), ended_at) is some(event) { events.push(event) }
+    if @judge_wear(burst, ended_at) is some(event) { events.push(event) }
   }
 
   @has_missed_start = false
   events
 }
 
-fn Contact.judge_wear(edit self, bounce: Duration, at: Duration) -> Event? {
+fn Contact.judge_wear(edit self, burst: Burst, at: Duration) -> Event? {
+  // The end of a long bounce looks like a short one, and mustn't pass for a recovery.
+  continues_bounce = @bounce_started_at < burst.started_at
+  if continues_bounce and @wear.is_worn_toward(@is_on) { return none }
+
   was_worn = @wear.is_worn()
-  @wear.record(@input, @is_on, bounce)
+  @wear.record(@input, @is_on, burst.length())
   announce(:worn(@input.bit), was_worn, @wear.is_worn(), at)
 }
 
