@@ -16,9 +16,9 @@ None.
    flagged across a restart while it disagrees, even under a longer `timeout`.
 7. With settle or integrate, an edge is never dated before that input's previous edge was confirmed,
    within one run. Different runs' clocks are unrelated.
-8. With every method, a bounce that repeats on each press, with pauses below `max_wait` and clean
-   releases between, is learned from one press. Later presses are dated just as they would be with
-   the wait fixed at `max_wait`. Pauses of a few microseconds may be an exception.
+8. With every method, a bounce whose readings repeat on each press, with pauses below `max_wait` and
+   clean releases between, is learned from one press. Later presses are dated just as they would be
+   with the wait fixed at `max_wait`. Pauses of a few microseconds may be an exception.
 9. Each fault's flags and clears strictly alternate, over any number of replacements, and of restarts
    from the latest save.
 10. A quiet restart changes nothing. If every input has been still for longer than `max_wait`, no pair

@@ -48,8 +48,9 @@ counter that wraps, unwrap it first. Each word is taken to hold until the next, 
   poll less often, raise `min_wait` and `wear_margin` to twice your interval or more.
 - **Sample on each change,** and at `next_deadline`.
 
-Polling can still, rarely, flag a healthy switch as worn, if it saw little of the bounce in the first
-15 changes and sees more of it later.
+Polling can miss a bounce, which hides wear and can give extra edges. A bounce is only learned from one
+press if its readings repeat. Polling can also still, rarely, flag a healthy switch as worn, if it saw
+little of the bounce in the first 15 changes and sees more of it later.
 
 For more than 64 inputs, use a Debouncer for each word.
 
@@ -89,7 +90,8 @@ from its first flicker to its last, and not just above its longest pause. That w
 
 The readings can't tell a spike from a flicker. So spikes near a change count as its bounce: they can
 date it early, and can make the contact look worn. A spike that comes with the change, or just after
-it, can also date it as late as that spike's end.
+it, can also date it as late as that spike's end. Spikes during the first 15 changes can hide later
+wear, unless you give a `baseline`.
 
 The wait aims for twice the length of the latest burst. The aim rises at once, and falls an eighth of
 the way with each change. If two bursts are less than `max_wait` apart, it rises to twice that pause.
@@ -167,7 +169,7 @@ if you had given it. That keeps the limit `baseline * wear_factor + wear_margin`
 replaced, however often it's saved again.
 
 - Inputs are matched by bit, and pairs by `first` and `second`. New ones start fresh, and those that
-  are no longer listed are dropped.
+  are no longer listed are dropped. So leaving an input out for one run, and saving, erases its history.
 - An input keeps its reported level, its wait's aim, its counts, its learned baselines, its recent
   bounces and its wear. It has no last burst, and one that was under way is forgotten, uncounted.
 - The new settings apply. For a saved input, `first_wait` is ignored, and the aim is brought between
@@ -179,7 +181,7 @@ replaced, however often it's saved again.
   wear, and can't shorten the wait.
 - A worn contact stays flagged, with no new event. So does a flagged pair whose saved levels still
   disagree, even under a longer `timeout`. An unflagged pair that disagrees is timed from the first
-  sample.
+  sample. So a run that's shorter than a pair's `timeout` can't flag it.
 - Every other saved fault is cleared at the first sample: chatter, a pair that agrees under its new
   `should_be`, and any fault of a dropped input or pair. Those clears come before any other event, in
   the order that the old run's `faults()` listed them.
@@ -271,8 +273,8 @@ whole runs are in proved.stet and proofs/.
 ## What's only tested
 - Exactly when each method confirms, and the exact values that waits take.
 - When a contact counts as worn or chattering, and the exact dates of flags and clears.
-- That with every method, a bounce that repeats is learned from one press, if its pauses are below
-  `max_wait`: later presses are dated just as with the wait fixed at `max_wait`. Pauses of a few
+- That with every method, a bounce whose readings repeat is learned from one press, if its pauses are
+  below `max_wait`: later presses are dated just as with the wait fixed at `max_wait`. Pauses of a few
   microseconds may be an exception, and a `min_wait` below 100us isn't tried.
 - A status's measurements.
 - The order of events that are confirmed at the same time.
