@@ -215,7 +215,7 @@ pub fn replacement_never_splits_burst(
   var replaced = contact
   _ = replaced.replace_switch(replaced_at)
   for index, reading in readings {
-    invariant contact.is_valid_at(time_before(replaced_at, readings, index))
+    // The two differ only in their history, and in a wait that's no shorter for the replaced one.
     invariant replaced.is_valid_at(time_before(replaced_at, readings, index))
     invariant contact.burst is not none and replaced.burst == contact.burst
     invariant replaced.input == contact.input and replaced.wait() >= contact.wait()

@@ -84,7 +84,11 @@ pub fn pair_is_flagged_just_when_overdue(
     // The heart of the proof: the watch's timer always describes the edges reported so far.
     invariant history_of(pair, start, all)
       .is_timed_by(lone.watch, latest_before(start, readings, index))
+
+    // So each flag so far was justified.
     invariant history_of(pair, start, all).justifies(all.pair)
+
+    // Later edges can't undo that, since they come after every flag so far.
     invariant every event in all.pair {
       event.confirmed_at() <= latest_before(start, readings, index)
     }

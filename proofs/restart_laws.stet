@@ -105,8 +105,6 @@ pub fn edges_alternate_across_restarts(
     debouncer = resumed
     events.extend(caused)
     for call in run.calls {
-      invariant debouncer.follows_edges(bit, was_on, events)
-
       more = make_call(edit debouncer, call)
       proof levels_chain(was_on, events_of(:input(bit), events), events_of(:input(bit), more))
       events.extend(more)
