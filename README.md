@@ -228,8 +228,8 @@ no replacements. Other runs are compared with a model in the tests.
 - An `:integrate` burst is over by the first sample at which either level has won, and not before.
 
 **Waits**
-- A wait never leaves its input's limits, even after a restart or a replacement. That `resume` takes
-  those limits from your new settings, whatever the text, is only tested.
+- A wait never leaves its input's limits, even after a restart or a replacement. `resume` takes those
+  limits from your new settings, whatever the text.
 - `:integrate` learns from a whole bounce, if each of its pauses is below `max_wait`. Once the input has
   been still for `max_wait`, its wait is at least twice that bounce's length, or is `max_wait`.
 
@@ -246,6 +246,15 @@ no replacements. Other runs are compared with a model in the tests.
   restarts too.
 - `faults()` lists each fault that has been flagged and not cleared since, once, and no other. A
   status's `is_worn` and `is_chattering` agree with it.
+
+**Wear**
+- With a learned baseline that isn't from a version 1 text, a direction only becomes worn if its recent
+  bounce is longer than the third longest of the first 15 that were recorded that way, under any
+  changes of settings. Which bounces are recorded, and their lengths, are only tested.
+- An input starts with no learned baseline, and the one that it learns from those bounces doesn't depend
+  on your settings. So a baseline that you give is never saved.
+- `save` and `resume` carry an input's learned baselines and recorded bounces over unchanged, so both
+  rules hold across restarts.
 
 **Calls**
 - `Debouncer.new` accepts all valid settings, and no others. Each input needs its own bit,
@@ -272,7 +281,10 @@ whole runs are in proved.stet and proofs/.
 
 ## What's only tested
 - Exactly when each method confirms, and the exact values that waits take.
-- When a contact counts as worn or chattering, and the exact dates of flags and clears.
+- Exactly when a contact counts as worn or chattering, which baseline applies, and the exact dates of
+  flags and clears.
+- That a worn contact stays flagged as its bounce grows, with the default settings.
+- That texts from version 1 resume, and keep their limits.
 - That with every method, a bounce whose readings repeat is learned from one press, if its pauses are
   below `max_wait`: later presses are dated just as with the wait fixed at `max_wait`. Pauses of a few
   microseconds may be an exception, and a `min_wait` below 100us isn't tried.
@@ -281,11 +293,11 @@ whole runs are in proved.stet and proofs/.
 - Which `SetupError` bad settings get.
 - That `resume` accepts every text that `save` returns, which texts it refuses, and a text's size and
   characters.
-- That `resume` gives each input and pair the settings that you pass it.
+- That `resume` gives each pair the settings that you pass it.
 - That a quiet restart changes nothing: if every input has been still for longer than `max_wait`, no
   pair is being timed, and the settings and word are the same, later events differ only by the clock.
-- What a restart keeps besides levels, which faults it clears and in what order, and that one input's
-  saved history doesn't affect another's.
+- What a restart keeps besides levels and wear, which faults it clears and in what order, and that one
+  input's saved history doesn't affect another's.
 - After a restart or a replacement, when edges are dated and confirmed, and when pairs are flagged.
 
 Besides examples, the tests compare each call's events, statuses and faults with a tick-by-tick
