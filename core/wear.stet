@@ -58,6 +58,11 @@ pub fn Wear.recent(self) -> BounceTimes {
   BounceTimes { turning_on: @turning_on.recent, turning_off: @turning_off.recent }
 }
 
+pub spec fn Wear.differs_only_in_flags(self, other: Wear) -> Bool {
+  @turning_on == Trend { ..other.turning_on, is_worn: @turning_on.is_worn }
+    and @turning_off == Trend { ..other.turning_off, is_worn: @turning_off.is_worn }
+}
+
 // Whether a new switch's first changes toward a level, up to 15, bounced for these lengths.
 pub spec fn Wear.began_with(self, is_on: Bool, first: [Duration]) -> Bool {
   trend = if is_on { @turning_on } else { @turning_off }

@@ -5,16 +5,18 @@ part of proved
 import ../core/settings { BounceTimes }
 import ../core/wear { Wear }
 
-// The same change teaches the same baseline under any settings, so none that's given gets into it.
+// Settings only ever decide the flags. So any number of changes teach the same baselines under any
+// settings, and none that's given gets into them.
 pub fn settings_never_shape_baseline(
-  wear: Wear,
+  before: (Wear, Wear),
   inputs: (Input, Input),
   is_on: Bool,
   bounce: Duration,
 ) -> (Wear, Wear) {
-  claim result.0.baseline() == result.1.baseline()
+  proved require before.0.differs_only_in_flags(before.1)
+  claim result.0.differs_only_in_flags(result.1) and result.0.baseline() == result.1.baseline()
 
-  var one = wear, other = wear
+  var one = before.0, other = before.1
   one.record(inputs.0, is_on, bounce)
   other.record(inputs.1, is_on, bounce)
   (one, other)
