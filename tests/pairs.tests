@@ -1,5 +1,5 @@
 import debounce { Bit, Debouncer, Input, Pair, Relation }
-import ./helpers { feed, on, without_edges }
+import ./helpers { feed, off, on, without_edges }
 
 const inputs = [Input { bit: 0, min_wait: 25ms }, Input { bit: 1, min_wait: 25ms }]
 const pair = Pair { first: 0, second: 1, should_be: :same, timeout: 100ms }
@@ -40,6 +40,16 @@ test "a pair that disagrees from the start is flagged" {
   var changeover = paired(:opposite, 0b00)
   expect changeover.next_deadline == 100ms
   expect changeover.update(1s, 0b00) == [:flagged(:disagreeing(0, 1), 100ms)]
+}
+
+test "a pair compares levels and not bits, so one of its inputs may be active low" {
+  var door = Debouncer.new([Input { bit: 0 }, Input { bit: 1, is_active_low: true }], 0s, 2, [pair])
+  expect feed(edit door, [(1000, 1), (2000, 3), (3000, 3)]) == [
+    on(0, 1s, 1.025s),
+    on(1, 1s, 1.025s),
+    off(1, 2s, 2.022125s),
+    :flagged(:disagreeing(0, 1), 2.122125s),
+  ]
 }
 
 test "a glitch on a stuck contact doesn't put off the flag" {

@@ -1,6 +1,6 @@
 // Starting afresh when a switch has been replaced.
 
-import debounce { BounceTimes, Debouncer, Event, Input, Method, NotAnInput, Pair, Status }
+import debounce { BounceTimes, Burst, Debouncer, Event, Input, Method, NotAnInput, Pair, Status }
 import ./helpers { feed, flip, off, on, press, restart, status_of, watching, without_edges }
 
 const plain = Input { bit: 0 }
@@ -137,6 +137,23 @@ test "a change that's under way goes by the old wait, if that's longer than firs
   expect button.replace_switch(0) == [] and status_of(button).wait == 4ms
   expect button.update(3s, 0) == [off(0, 2s, 2012ms)]
   expect status_of(button) == Status { ..unused, wait: 4ms }
+}
+
+test "a change that's under way keeps the old wait through a second replacement" {
+  var button = watching(Input { bit: 0, first_wait: 4ms })
+  _ = feed(edit button, [(1000, 1), (1003, 0), (1006, 1), (2000, 0)])
+  expect button.replace_switch(0) + button.update(2.01s, 0) + button.replace_switch(0) == []
+  expect button.update(3s, 0) == [off(0, 2s, 2.012s)]
+  expect status_of(button) == Status { ..unused, wait: 4ms }
+}
+
+test "a restart forgets a replaced switch's burst, so the one that it starts is the new switch's" {
+  var button = watching(plain)
+  expect button.update(1s, 1) + button.replace_switch(0) + restart(edit button, [plain], 1) == []
+  expect button.update(1s, 1) == [on(0, 0s, 25ms)]
+
+  last_burst = Burst { started_at: 0s, last_flicker: 0s, flickers: 1 }
+  expect status_of(button) == Status { ..unused, is_on: true, changes: 1, last_burst }
 }
 
 test "a pair hears of a change that was under way" {

@@ -1,5 +1,5 @@
 import debounce { BounceTimes, Event, Input, Method }
-import ./helpers { feed, flip, on, operate, status_of, watching, without_edges }
+import ./helpers { feed, flip, off, on, operate, status_of, watching, without_edges }
 
 const healthy = BounceTimes { turning_on: 2ms, turning_off: 1ms }
 
@@ -95,4 +95,40 @@ test "a contact that won't hold still is flagged until it does" {
 
 test "a negative max_burst is refused" {
   expect watching(Input { bit: 3, max_burst: -1us }) fails :bad_max_burst(3)
+}
+
+test "wear is only cleared once both directions have recovered" {
+  var button = watching(Input { bit: 0, min_wait: 25ms }), flickers = List<Duration>()
+  for spell, bounces in [(1ms, 1ms), (6ms, 6ms), (1ms, 6ms), (1ms, 1ms)] {
+    for second in 15 * spell + 1..=15 * spell + 15 {
+      for (start, bounce) in [(second * 1s, bounces.0), (second * 1s + 500ms, bounces.1)] {
+        flickers.append(List.filled_by(bounce / 500us + 1, index => start + index * 500us))
+      }
+    }
+  }
+
+  expect without_edges(flip(edit button, flickers, until: 61s))
+    == [:flagged(:worn(0), 23.031s), :cleared(:worn(0), 53.526s)]
+}
+
+test "a burst that ends gives its edge, then its chatter's clear, and then its flag for wear" {
+  var button =
+    watching(Input { bit: 0, max_burst: 15ms, baseline: BounceTimes { turning_on: 1ms } })
+  flickers = List
+    .filled_by(15, index => (index + 1) * 1s)
+    .flat_map(at => [at, at + 10ms, at + 20ms, at + 500ms])
+  expect flip(edit button, flickers, until: 16s).last_items(5) == [
+    :flagged(:chattering(0), 15.02s),
+    on(0, 15s, 15.045s),
+    :cleared(:chattering(0), 15.045s),
+    :flagged(:worn(0), 15.045s),
+    off(0, 15.5s, 15.525s),
+  ]
+}
+
+test "with a max_burst of 0, a clean change isn't chatter, but a glitch is" {
+  var button = watching(Input { bit: 0, max_burst: 0s })
+  expect feed(edit button, [(1000, 1), (2000, 0), (2001, 1), (3000, 1)])
+    == [on(0, 1s, 1.025s), :flagged(:chattering(0), 2.001s), :cleared(:chattering(0), 2.023125s)]
+  expect status_of(button).changes == 1 and status_of(button).glitches == 1
 }
