@@ -10,14 +10,16 @@ part proofs/faults
 
 import ./core/contact { Contact }
 import ./core/deadlines { earlier, is_due, is_no_later }
-import ./core/event {
-  Moves, Source, are_on_time, clears_keep_level, events_of, flag_after, flags_chain, is_about,
-  is_in_order, level_after, levels_chain, merge, moves_in, moves_of, other_sources_keep_flag,
-  source_of,
-}
+import ./core/event
 import ./core/history { History }
+import ./core/merging { merge }
+import ./core/moves { Moves, moves_in, moves_of }
 import ./core/pair_watch { PairWatch }
 import ./core/settings
+import ./specs/events {
+  Source, are_on_time, clears_keep_level, events_of, flag_after, flags_chain, is_about, is_in_order,
+  level_after, levels_chain, other_sources_keep_flag, source_of,
+}
 
 pub type Bit = settings.Bit
 pub type Method = settings.Method

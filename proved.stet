@@ -10,8 +10,9 @@ part proofs/wear_laws
 part proofs/whole_runs
 
 import ./core/contact { Contact }
-import ./core/event { Event, level_after, levels_chain }
+import ./core/event { Event }
 import ./core/settings { Input }
+import ./specs/events { level_after, levels_chain }
 
 pub data Reading { at: Duration, is_on: Bool }
 

@@ -1,12 +1,11 @@
 // Debounces one input. A Contact knows nothing of any other input.
 
+import ../specs/events { are_on_time, flag_after, is_about, is_in_order, level_after, level_at }
 import ./deadlines { deadline_after, is_due }
-import ./event {
-  Edge, Event, Fault, Moves, are_on_time, flag_after, is_about, is_in_order, level_after, level_at,
-  moves_in,
-}
+import ./event { Edge, Event, Fault }
 import ./history { SavedInput }
 import ./learning
+import ./moves { Moves, moves_in }
 import ./settings { BounceTimes, Input }
 import ./wear { Wear }
 

@@ -5,7 +5,8 @@ import bytes { Bytes }
 import codec
 import crc
 import unicode
-import ./event { Event, Fault, flag_after }
+import ../specs/events { flag_after }
+import ./event { Event, Fault }
 import ./settings { Bit, Input, are_valid_inputs }
 import ./wear { Wear }
 

@@ -1,8 +1,10 @@
 // Times how long a pair's reported levels disagree. It only reads edges, so being in a pair never
 // changes how an input is debounced.
 
+import ../specs/events { Source, are_on_time, flag_after, is_about, is_in_order }
 import ./deadlines { deadline_after, is_due, is_no_later }
-import ./event { Event, Fault, Moves, Source, are_on_time, flag_after, is_about, is_in_order }
+import ./event { Event, Fault }
+import ./moves { Moves }
 import ./settings { Pair }
 
 pub type PairWatch {

@@ -2,8 +2,9 @@
 
 part of proved
 
-import ../core/event { Fault, flag_after, flags_chain }
+import ../core/event { Fault }
 import ../debounce { Debouncer, Pair, SetupError, TimeWentBack }
+import ../specs/events { flag_after, flags_chain }
 
 pub data Sample { at: Duration, word: u64 }
 

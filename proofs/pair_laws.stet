@@ -4,7 +4,7 @@
 part of proved
 
 import ../core/deadlines { is_due }
-import ../core/event { Moves, moves_in, moves_of }
+import ../core/moves { Moves, moves_in, moves_of }
 import ../core/pair_watch { PairWatch }
 
 pub data LonePair { first: Contact, second: Contact, watch: PairWatch }

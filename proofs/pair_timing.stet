@@ -3,7 +3,7 @@
 
 part of proved
 
-import ../core/event { level_at }
+import ../specs/events { level_at }
 
 // The levels that a pair's contacts started from, and all of their events since.
 pub spec data History { pair: Pair, start: PairReading, first: [Event], second: [Event] }

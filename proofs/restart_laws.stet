@@ -3,9 +3,9 @@
 
 part of proved
 
-import ../core/event { clears_keep_level }
 import ../core/settings { Bit }
 import ../debounce { BadText, NotAnInput }
+import ../specs/events { clears_keep_level }
 
 pub type Call = sample(Sample) | replacement(Bit)
 

@@ -3,7 +3,7 @@
 
 part of proved
 
-import ../core/event { Source, events_of }
+import ../specs/events { Source, events_of }
 
 // Over any run, an input's events are those of a Contact that's given only its own bit. So its
 // edges alternate, from its level in the first word to the one in its status.
