@@ -8,6 +8,7 @@ must only panic explicitly
 
 part proofs/faults
 
+import ./core/burst
 import ./core/contact { Contact }
 import ./core/deadlines { earlier, is_due, is_no_later }
 import ./core/event
@@ -32,7 +33,7 @@ pub type Event = event.Event
 pub type Edge = event.Edge
 pub type Fault = event.Fault
 pub type Status = contact.Status
-pub type Burst = contact.Burst
+pub type Burst = burst.Burst
 
 pub data TimeWentBack { latest: Duration, given: Duration }
 
@@ -166,6 +167,7 @@ pub fn Debouncer.resume(
   var debouncer = Debouncer.restore(history, inputs, now, word, pairs)
   clears = history.clears(debouncer.faults(), now)
   events = debouncer.update(now, word) catch TimeWentBack(_) { never }
+  for edit contact in debouncer.contacts { contact.note_restart() }
   prove every fault: Fault {
     flag_after(fault, history.faults.has(fault), clears + events) == debouncer.has_fault(fault)
   } by {
@@ -220,7 +222,7 @@ fn Debouncer.restore(
   fresh = Debouncer.new(inputs, now, history.saved_word(inputs, word), pairs)
   contacts = inputs.map(input => {
     saved = history.input(input.bit) else return Contact.new(input, input.reads_on(word))
-    Contact.restore(input, saved, input.reads_on(word))
+    Contact.restore(input, saved)
   })
 
   watches = fresh.watches.map(watch => {
@@ -286,7 +288,7 @@ pub fn Debouncer.update(edit self, now: Duration, word: u64) -> List<Event> fail
   @next_deadline = earliest_deadline(@contacts, @watches)
 
   // The pairs' events don't hide those of the contacts.
-  prove every index, before in old @contacts { told_faults(before, @contacts[index], events) }
+  prove every index, before in old @contacts { told_changes(before, @contacts[index], events) }
   prove every fault: Fault {
     flag_after(fault, (old self).has_fault(fault), events) == @has_fault(fault)
   } by {
@@ -425,6 +427,10 @@ internal spec fn Debouncer.has_watch(self, index: Int, watch: PairWatch) -> Bool
 fn update_contacts(edit contacts: [Contact], now: Duration, word: u64) -> List<Event> {
   proved require has_distinct_bits(contacts), every contact in contacts { contact.is_valid_at(now) }
   claim is_in_order(result) and every contact in contacts { not is_due(contact.deadline(), now) }
+  claim every contact in contacts {
+    contact.is_valid_at(now) and contact.reads_on == contact.input.reads_on(word)
+  }
+
   claim every source: Source {
     if every contact in old contacts { source != :input(contact.input.bit) } {
       events_of(source, result) == []
@@ -441,7 +447,7 @@ fn update_contacts(edit contacts: [Contact], now: Duration, word: u64) -> List<E
     acted_alone(before, now, word, contacts[index], result)
   }
 
-  claim every index, before in old contacts { told_faults(before, contacts[index], result) }
+  claim every index, before in old contacts { told_changes(before, contacts[index], result) }
 
   var events = List<Event>()
   for index in 0..contacts.size {
@@ -449,7 +455,7 @@ fn update_contacts(edit contacts: [Contact], now: Duration, word: u64) -> List<E
       acted_alone((old contacts)[done], now, word, contacts[done], events)
     }
 
-    invariant every done in 0..index { told_faults((old contacts)[done], contacts[done], events) }
+    invariant every done in 0..index { told_changes((old contacts)[done], contacts[done], events) }
     invariant every later in index..contacts.size {
       identical(contacts[later], (old contacts)[later])
         and events_of(:input((old contacts)[later].input.bit), events) == []
@@ -585,16 +591,18 @@ spec fn started_afresh(before: Contact, after: Contact) -> Bool {
   if before.burst is none { return identical(after, fresh) }
   identical(after.save(), fresh.save())
     and after.input == before.input
-    and after.burst == before.burst
-    and after.handover is not none
+    and after.burst?.so_far == before.burst?.so_far
+    and after.has_old_burst()
 }
 
-// Whether a sample's events tell of each of a contact's faults that came or went.
-spec fn told_faults(before: Contact, after: Contact, events: [Event]) -> Bool {
+// Whether a sample's events tell of each change to a contact's level and faults.
+spec fn told_changes(before: Contact, after: Contact, events: [Event]) -> Bool {
   own_events = events_of(:input(before.input.bit), events)
-  after.input == before.input and every fault: Fault {
-    flag_after(fault, before.has_fault(fault), own_events) == after.has_fault(fault)
-  }
+  after.input == before.input
+    and level_after(before.is_on, own_events) == after.is_on
+    and every fault: Fault {
+      flag_after(fault, before.has_fault(fault), own_events) == after.has_fault(fault)
+    }
 }
 
 spec fn moves_for(bit: Bit, events: [Event]) -> Moves { moves_in(events_of(:input(bit), events)) }

@@ -9,6 +9,7 @@ part proofs/restart_laws
 part proofs/wear_laws
 part proofs/whole_runs
 
+import ./core/burst { OpenBurst }
 import ./core/contact { Contact }
 import ./core/event { Event }
 import ./core/settings { Input }
@@ -64,8 +65,8 @@ pub fn edges_date_from_first_flicker(
 
   var events = contact.update(flickers[0], not contact.reads_on)
   for index in 1..flickers.size {
-    invariant contact.burst?.started_at == flickers[0]
-    invariant contact.burst?.last_flicker == flickers[index - 1]
+    invariant contact.burst?.so_far.started_at == flickers[0]
+    invariant contact.burst?.so_far.last_flicker == flickers[index - 1]
     invariant if contact.input.method is :integrate { has_counted(contact, flickers, index - 1) }
 
     events.extend(contact.update(flickers[index], not contact.reads_on))
@@ -84,23 +85,25 @@ pub fn integrate_burst_ends_at_first_win(
   spec last = flickers.size - 1
   proved require contact.input.method is :integrate
   proved require flickers.size > 0, contact.is_valid_at(flickers[0]), flickers[last] <= later
-  proved require contact.burst?.started_at == flickers[0]
+  proved require contact.burst?.so_far.started_at == flickers[0]
+
+  spec wait = (old contact).burst?.wait else 0s
   proved require every index in 1..flickers.size {
-    flickers[index - 1] <= flickers[index] and lead(flickers, index) < contact.wait()
+    flickers[index - 1] <= flickers[index] and lead(flickers, index) < wait
   }
 
   // Only the level that's being read can gain after the last flicker.
   spec count = count_at(flickers, last, last % 2 == 0) + (later - flickers[last])
-  claim (contact.burst is none) == (count >= (old contact).wait())
+  claim (contact.burst is none) == (count >= wait)
   claim contact.is_on == if contact.burst is none { contact.reads_on } else { old contact.is_on }
   claim are_dated(result, flickers[0])
 
   var events = List<Event>()
   for index in 1..flickers.size {
-    invariant contact.burst?.started_at == flickers[0]
-    invariant contact.burst?.last_flicker == flickers[index - 1]
+    invariant contact.burst?.so_far.started_at == flickers[0]
+    invariant contact.burst?.so_far.last_flicker == flickers[index - 1]
     invariant has_counted(contact, flickers, index - 1)
-    invariant contact.wait() == (old contact).wait() and contact.is_on == old contact.is_on
+    invariant contact.burst?.wait == wait and contact.is_on == old contact.is_on
 
     // Any edge so far has the burst's date.
     invariant are_dated(events, flickers[0])
@@ -128,8 +131,8 @@ pub spec fn lead(flickers: [Duration], index: Int) -> Duration {
 
 spec fn has_counted(contact: Contact, flickers: [Duration], index: Int) -> Bool {
   is_at_new_level = index % 2 == 0
-  contact.credit == count_at(flickers, index, is_at_new_level)
-    and contact.other_credit == count_at(flickers, index, not is_at_new_level)
+  contact.burst?.count == count_at(flickers, index, is_at_new_level)
+    and contact.burst?.other_count == count_at(flickers, index, not is_at_new_level)
 }
 
 pub spec fn are_dated(events: [Event], at: Duration) -> Bool {
@@ -153,7 +156,7 @@ pub fn edges_never_overlap(
     invariant have_no_overlap(events)
     invariant are_confirmed_by(
       events,
-      contact.burst?.started_at else time_before(start, readings, index),
+      contact.burst?.so_far.started_at else time_before(start, readings, index),
     )
 
     events.extend(contact.update(reading.at, reading.is_on))
@@ -209,8 +212,8 @@ pub fn replacement_never_splits_burst(
 ) -> Contact {
   proved require contact.is_valid_at(replaced_at), follow(replaced_at, readings)
   proved require contact.burst is not none
-  claim result.burst == contact.burst and result.is_on == contact.is_on
-  claim result.handover is not none
+  claim result.burst?.so_far == contact.burst?.so_far and result.is_on == contact.is_on
+  claim result.has_old_burst()
   claim identical(result.save(), Contact.new(contact.input, contact.is_on).save())
 
   var replaced = contact
@@ -218,11 +221,13 @@ pub fn replacement_never_splits_burst(
   for index, reading in readings {
     // The two differ only in their history, and in a wait that's no shorter for the replaced one.
     invariant replaced.is_valid_at(time_before(replaced_at, readings, index))
-    invariant contact.burst is not none and replaced.burst == contact.burst
-    invariant replaced.input == contact.input and replaced.wait() >= contact.wait()
+    invariant replaced.input == contact.input
     invariant replaced.reads_on == contact.reads_on and replaced.is_on == contact.is_on
-    invariant replaced.credit == contact.credit and replaced.other_credit == contact.other_credit
-    invariant replaced.handover is not none
+    invariant contact.burst is some(burst)
+      and replaced.burst is some(kept)
+      and kept.wait >= burst.wait
+      and kept == OpenBurst { ..burst, origin: kept.origin, wait: kept.wait }
+    invariant replaced.has_old_burst()
     invariant identical(replaced.save(), Contact.new(contact.input, contact.is_on).save())
 
     if contact.deadline() is some(end) and end <= reading.at { break }

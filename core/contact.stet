@@ -1,23 +1,14 @@
 // Debounces one input. A Contact knows nothing of any other input.
 
 import ../specs/events { are_on_time, flag_after, is_about, is_in_order, level_after, level_at }
-import ./deadlines { deadline_after, is_due }
+import ./burst { Burst, OpenBurst, one_more }
+import ./deadlines { is_due }
 import ./event { Edge, Event, Fault }
 import ./history { SavedInput }
 import ./learning
 import ./moves { Moves, moves_in }
 import ./settings { BounceTimes, Input }
 import ./wear { Wear }
-
-// A run of flickers. It ends once the input has been still for its waiting time, or with
-// `integrate`, once time at either level, less time at the other, reaches that.
-pub data Burst { started_at: Duration, last_flicker: Duration, flickers: Int }
-
-// Returns how long the contact bounced, which is 0 for a clean change.
-pub fn Burst.length(self) -> Duration { @last_flicker - @started_at }
-
-// Returns whether the burst left the input where it found it.
-pub fn Burst.is_glitch(self) -> Bool { @flickers % 2 == 0 }
 
 // What's known about one input, as of the latest sample.
 pub data Status {
@@ -38,8 +29,8 @@ pub data Status {
   is_chattering: Bool,
 }
 
-// When a switch was replaced during a burst, and the wait that the rest of that burst goes by.
-pub data Handover { at: Duration, wait: Duration }
+// The latest burst that has ended, and the first flicker of the bounce that it was part of.
+data EndedBurst { burst: Burst, bounce_started_at: Duration }
 
 pub type Contact {
   pub readonly input: Input,
@@ -49,64 +40,50 @@ pub type Contact {
   pub readonly is_on: Bool,
   // What has been learned, from which the wait follows.
   pub readonly aim: Duration,
-  // The burst that's under way. It ends once either level has served the wait.
-  pub readonly burst: Burst? = none,
-  // How much of the wait had been served by the last flicker, for the level that's being read and
-  // for the other. Only `integrate` earns any.
-  pub readonly credit: Duration = 0s,
-  pub readonly other_credit: Duration = 0s,
-  // The first flicker of the bounce that the wait learns from. It's that of the latest burst,
-  // unless `integrate` has joined that burst to earlier ones. It isn't read before the first burst.
-  pub readonly bounce_started_at: Duration = 0s,
-  // Whether the next burst to end began before this run did, so that its length isn't known.
-  has_missed_start: Bool = false,
-  // Set while the burst that's under way is a replaced switch's, and so only decides the level.
-  pub readonly handover: Handover? = none,
-  last_burst: Burst? = none,
+  pub readonly burst: OpenBurst? = none,
+  last: EndedBurst? = none,
   changes: Int = 0,
   glitches: Int = 0,
   pub readonly wear: Wear,
 }
   claim 0s < @input.min_wait <= learning.wait_for(@input, @aim) <= @input.max_wait
   claim @input.has_valid_waits() and @input.max_burst >= 0s
-  claim if @handover is some(handover) {
-    @input.min_wait <= handover.wait <= @input.max_wait and @last_burst is none
+
+  // Only a replaced switch's burst goes by a wait other than the input's.
+  claim if @burst is some(burst) {
+    if burst.origin is :old_switch(_) {
+      learning.wait_for(@input, @aim) <= burst.wait <= @input.max_wait and @last is none
+    } else {
+      burst.wait == learning.wait_for(@input, @aim)
+    }
   }
 
 // What holds between calls, where `now` is the time of the latest reading.
 pub spec fn Contact.is_valid_at(self, now: Duration) -> Bool {
   if @burst is some(burst) {
-    @bounce_started_at <= burst.started_at <= burst.last_flicker <= now
-      and @could_have_earned(@credit, burst)
-      and @could_have_earned(@other_credit, burst)
+    burst.is_valid_at(@input.method, now)
   } else {
-    @is_on == @reads_on
-      and @credit == 0s
-      and @other_credit == 0s
-      and @handover is none
-      and (@last_burst is none or @bounce_started_at <= now)
+    @is_on == @reads_on and (@last?.bounce_started_at else now) <= now
   }
 }
 
-spec fn Contact.could_have_earned(self, credit: Duration, burst: Burst) -> Bool {
-  if @input.method is :integrate {
-    0s <= credit < @wait() and credit <= burst.length()
-  } else {
-    credit == 0s
-  }
+// Whether a burst is under way that belongs to a switch which has been replaced.
+pub spec fn Contact.has_old_burst(self) -> Bool {
+  @burst is some(burst) and burst.origin is :old_switch(_)
 }
 
 // Whether an edge is dated from the burst that's under way, and took at least a wait to confirm.
 spec fn Contact.is_from_burst(self, edge: Edge, now: Duration) -> Bool {
-  @burst?.started_at == edge.started_at
+  @burst is some(burst)
+    and edge.started_at == burst.so_far.started_at
     and edge.is_on == @reads_on
-    and edge.started_at + @wait() <= edge.confirmed_at <= now
+    and edge.started_at + burst.wait <= edge.confirmed_at <= now
 }
 
 // Whether an edge is the one that `eager` reports for a burst that has just started.
 spec fn Contact.is_eager_start(self, edge: Edge, now: Duration) -> Bool {
   @input.method is :eager
-    and @burst == Burst { started_at: now, last_flicker: now, flickers: 1 }
+    and @burst?.so_far == Burst { started_at: now, last_flicker: now, flickers: 1 }
     and edge.is_on == @reads_on
     and edge.started_at == now
     and edge.confirmed_at == now
@@ -137,8 +114,9 @@ pub fn Contact.new(input: Input, is_on: Bool) -> Contact {
   Contact { input, reads_on: is_on, is_on, aim: input.starting_wait(), wear: Wear.new() }
 }
 
-// Returns a contact at rest at its saved level. Give it its first reading next, by `update`.
-pub fn Contact.restore(input: Input, saved: SavedInput, first_reading: Bool) -> Contact {
+// Returns a contact at rest at its saved level. Give it its first reading next, by `update`, and
+// then call `note_restart`.
+pub fn Contact.restore(input: Input, saved: SavedInput) -> Contact {
   require input.has_valid_waits(), input.max_burst >= 0s
   claim result.input == input and result.is_on == saved.is_on and result.burst is none
   claim result.wear == saved.wear
@@ -151,11 +129,15 @@ pub fn Contact.restore(input: Input, saved: SavedInput, first_reading: Bool) -> 
     reads_on: saved.is_on,
     is_on: saved.is_on,
     aim: learning.after_restart(input, saved.aim),
-    has_missed_start: first_reading != saved.is_on,
     changes: saved.changes,
     glitches: saved.glitches,
     wear: saved.wear,
   }
+}
+
+// Notes that any burst which a run's first reading has started really began before the run did.
+pub fn Contact.note_restart(edit self) {
+  if edit @burst is some(burst) and burst.origin is :seen { burst.origin = :restart }
 }
 
 // Takes a reading. The one before it is taken to have held until now.
@@ -180,14 +162,19 @@ pub fn Contact.update(edit self, now: Duration, reads_on: Bool) -> List<Event> {
   // wait.
   spec has_flickered = reads_on != before.reads_on
   claim if before.burst is some(earlier)
-      and now - earlier.last_flicker < before.wait() - before.credit {
+      and now - earlier.so_far.last_flicker < earlier.wait_left() {
     @wait() == before.wait()
       and @burst is some(burst)
-      and burst.started_at == earlier.started_at
-      and burst.last_flicker == (if has_flickered { now } else { earlier.last_flicker })
-      and burst.flickers == earlier.flickers + Int(has_flickered)
+      and burst.wait == earlier.wait
+      and burst.origin == earlier.origin
+      and burst.so_far.started_at == earlier.so_far.started_at
+      and burst.so_far.last_flicker
+        == (if has_flickered { now } else { earlier.so_far.last_flicker })
+      and burst.so_far.flickers == earlier.so_far.flickers + Int(has_flickered)
   } else if has_flickered {
-    @burst == Burst { started_at: now, last_flicker: now, flickers: 1 }
+    @burst is some(burst)
+      and burst.origin is :seen
+      and burst.so_far == Burst { started_at: now, last_flicker: now, flickers: 1 }
   } else {
     @burst is none
   }
@@ -201,11 +188,11 @@ pub fn Contact.update(edit self, now: Duration, reads_on: Bool) -> List<Event> {
   claim are_on_time(result, before.deadline(), now) and not is_due(@deadline(), now)
 
   // A replaced switch's burst adds nothing to the history, however long it goes on.
-  claim if before.handover is not none {
+  claim if before.has_old_burst() {
     identical(@save(), SavedInput { ..before.save(), is_on: @is_on })
   }
 
-  claim @handover == if is_due(before.deadline(), now) { none } else { before.handover }
+  claim @has_old_burst() == (before.has_old_burst() and not is_due(before.deadline(), now))
 
   // Only a burst that ends is measured.
   claim if not is_due(before.deadline(), now) { @wear == before.wear }
@@ -237,40 +224,24 @@ pub fn Contact.replace_switch(edit self, now: Duration) -> List<Event> {
   if @wear.is_worn() { events.push(:cleared(:worn(@input.bit), now)) }
   if @is_chattering() { events.push(:cleared(:chattering(@input.bit), now)) }
 
+  // A burst goes on at either level, or the rest of it would pass for another change.
   fresh = Contact.new(@input, @is_on)
-  self = if @burst is none {
-    fresh
-  } else {
-    // The burst goes on at either level, or the rest of it would pass for another change. A shorter
-    // wait could have run out already.
-    Contact {
-      ..fresh,
-      reads_on: @reads_on,
-      burst: @burst,
-      credit: @credit,
-      other_credit: @other_credit,
-      bounce_started_at: @bounce_started_at,
-      handover: Handover { at: now, wait: max(@wait(), fresh.wait()) },
-    }
-  }
-
+  burst = @burst.map(open => open.after_replacement(now, fresh.wait()))
+  self = Contact { ..fresh, reads_on: @reads_on, burst }
   events
 }
 
-pub fn Contact.wait(self) -> Duration { @handover?.wait else learning.wait_for(@input, @aim) }
+pub fn Contact.wait(self) -> Duration { learning.wait_for(@input, @aim) }
 
 // Returns the next time at which the contact changes if its reading doesn't.
-pub fn Contact.deadline(self) -> Duration? {
-  burst = try @burst
-  deadline_after(burst.last_flicker, @wait_left())
-}
+pub fn Contact.deadline(self) -> Duration? { (try @burst).deadline() }
 
 pub fn Contact.status(self) -> Status {
   Status {
     is_on: @is_on,
     is_bouncing: @burst is not none,
-    wait: learning.wait_for(@input, @aim),
-    last_burst: @last_burst,
+    wait: @wait(),
+    last_burst: @last?.burst,
     changes: @changes,
     glitches: @glitches,
     recent_bounce: @wear.recent(),
@@ -292,12 +263,8 @@ pub fn Contact.save(self) -> SavedInput {
 }
 
 fn Contact.is_chattering(self) -> Bool {
-  burst = @burst else return false
-  burst.last_flicker - (@handover?.at else burst.started_at) > @input.max_burst
+  @burst is some(burst) and burst.time_flickering() > @input.max_burst
 }
-
-// Returns how long the input has to be still after its last flicker, for the burst to end.
-fn Contact.wait_left(self) -> Duration { @wait() - @credit }
 
 // Lets time pass with the reading unchanged.
 fn Contact.hold_until(edit self, now: Duration) -> List<Event> {
@@ -312,93 +279,78 @@ fn Contact.hold_until(edit self, now: Duration) -> List<Event> {
   }
 
   burst = @burst else return []
-  if now - burst.last_flicker < @wait_left() { return [] }
+  if now - burst.so_far.last_flicker < burst.wait_left() { return [] }
 
-  ended_at = burst.last_flicker + @wait_left()
+  ended_at = burst.so_far.last_flicker + burst.wait_left()
   var events = List<Event>()
-  if @reads_on != @is_on { events.push(@confirm(burst.started_at, ended_at)) }
-  events.append(@end_burst(burst, ended_at))
+  if @reads_on != @is_on { events.push(@confirm(burst.so_far.started_at, ended_at)) }
+  if @is_chattering() { events.push(:cleared(:chattering(@input.bit), ended_at)) }
+  if @end_burst(burst, ended_at) is some(event) { events.push(event) }
   events
 }
 
 fn Contact.flicker(edit self, now: Duration) -> Event? {
-  event = if @burst is some(burst) { @extend_burst(burst, now) } else { @start_burst(now) }
   @reads_on = not @reads_on
-  event
-}
-
-fn Contact.start_burst(edit self, now: Duration) -> Event? {
-  var is_same_bounce = false
-  if @last_burst is some(last) {
-    pause = now - last.last_flicker
-    @aim = learning.after_pause(@input, @aim, pause)
-    is_same_bounce = learning.continues_bounce(@input, pause)
-  }
-
-  if not is_same_bounce { @bounce_started_at = now }
-  @burst = Burst { started_at: now, last_flicker: now, flickers: 1 }
-  if @input.method is :eager { @confirm(now, now) } else { none }
-}
-
-fn Contact.extend_burst(edit self, burst: Burst, now: Duration) -> Event? {
-  if @input.method is :integrate {
-    // The level that held gains that time, and the other loses it. Then they change places.
-    held = now - burst.last_flicker
-    @credit += held
-    @other_credit = max(@other_credit - held, 0s)
-    swap(edit @credit, edit @other_credit)
-  }
-
   was_chattering = @is_chattering()
-  @burst = Burst { ..burst, last_flicker: now, flickers: one_more(burst.flickers) }
+  edit burst = @burst else return @start_burst(now)
+  burst.add_flicker(@input.method, now)
   announce(:chattering(@input.bit), was_chattering, @is_chattering(), now)
 }
 
-fn Contact.end_burst(edit self, burst: Burst, ended_at: Duration) -> List<Event> {
-  var events = List<Event>()
-  if @is_chattering() { events.push(:cleared(:chattering(@input.bit), ended_at)) }
-  @burst = none
-  @credit = 0s
-  @other_credit = 0s
-  if @handover is not none {
-    @handover = none
-    return events
+fn Contact.start_burst(edit self, now: Duration) -> Event? {
+  proved require @burst is none
+
+  var bounce_started_at = now
+  if @last is some(last) {
+    pause = now - last.burst.last_flicker
+    @aim = learning.after_pause(@input, @aim, pause)
+    if learning.joins_bursts(@input, pause) { bounce_started_at = last.bounce_started_at }
   }
 
-  @last_burst = burst
-
-  // The wait learns from the whole bounce, but wear doesn't, since that may be a run of spikes.
-  whole_bounce = burst.last_flicker - @bounce_started_at
-  if burst.is_glitch() { @glitches = one_more(@glitches) } else { @changes = one_more(@changes) }
-  if burst.is_glitch() or @has_missed_start {
-    @aim = learning.after_partial_bounce(@input, @aim, whole_bounce)
-  } else {
-    @aim = learning.after_change(@input, @aim, whole_bounce)
-    if @judge_wear(burst, ended_at) is some(event) { events.push(event) }
-  }
-
-  @has_missed_start = false
-  events
+  so_far = Burst { started_at: now, last_flicker: now, flickers: 1 }
+  @burst = OpenBurst { so_far, wait: @wait(), bounce_started_at }
+  if @input.method is :eager { @confirm(now, now) } else { none }
 }
 
-fn Contact.judge_wear(edit self, burst: Burst, at: Duration) -> Event? {
-  // The end of a long bounce looks like a short one, and mustn't pass for a recovery.
-  continues_bounce = @bounce_started_at < burst.started_at
-  if continues_bounce and @wear.is_worn_toward(@is_on) { return none }
+// Adds what a burst can tell to the history, and returns any flag or clear of wear.
+fn Contact.end_burst(edit self, burst: OpenBurst, ended_at: Duration) -> Event? {
+  @burst = none
+  match burst.origin {
+    :seen if not burst.so_far.is_glitch() => {
+      @tally(burst)
+      @aim = learning.after_change(@input, @aim, burst.bounce_length())
+      @judge_wear(burst, ended_at)
+    }
+    :seen | :restart => {
+      @tally(burst)
+      @aim = learning.after_partial_bounce(@input, @aim, burst.bounce_length())
+      none
+    }
+    :old_switch(_) => none
+  }
+}
 
+fn Contact.tally(edit self, ended: OpenBurst) {
+  proved require @burst is none
+
+  burst = ended.so_far
+  @last = EndedBurst { burst, bounce_started_at: ended.bounce_started_at }
+  if burst.is_glitch() { @glitches = one_more(@glitches) } else { @changes = one_more(@changes) }
+}
+
+fn Contact.judge_wear(edit self, burst: OpenBurst, at: Duration) -> Event? {
+  // The end of a long bounce looks like a short one, and mustn't pass for a recovery.
+  if burst.continues_bounce() and @wear.is_worn_toward(@is_on) { return none }
+
+  // The wait learns from the whole bounce, but wear doesn't, since that may be a run of spikes.
   was_worn = @wear.is_worn()
-  @wear.record(@input, @is_on, burst.length())
+  @wear.record(@input, @is_on, burst.so_far.length())
   announce(:worn(@input.bit), was_worn, @wear.is_worn(), at)
 }
 
 fn Contact.confirm(edit self, started_at: Duration, confirmed_at: Duration) -> Event {
   @is_on = not @is_on
   :edge(Edge { bit: @input.bit, is_on: @is_on, started_at, confirmed_at })
-}
-
-// A sample adds at most one to a count, so at a sample every nanosecond, it lasts for 292 years.
-fn one_more(count: Int) -> Int {
-  count.checked_add(1) else panic("a count of flickers or bursts stays below 2^63")
 }
 
 // Returns the event for a fault that has just come or gone.

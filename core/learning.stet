@@ -43,7 +43,7 @@ pub fn after_restart(input: Input, aim: Duration) -> Duration {
 
 // Returns whether a burst that starts after a pause is learned as part of the bounce before it. The
 // other methods only need a wait that covers each pause, but `integrate` adds the pauses up.
-pub fn continues_bounce(input: Input, pause: Duration) -> Bool {
+pub fn joins_bursts(input: Input, pause: Duration) -> Bool {
   input.method is :integrate and pause < input.max_wait
 }
 

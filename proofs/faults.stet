@@ -7,7 +7,7 @@ proof fn faults_follow_events(before: Debouncer, after: Debouncer, events: [Even
 
   require after.contacts.size == before.contacts.size and after.watches.size == before.watches.size
   require every index, contact in before.contacts {
-    told_faults(contact, after.contacts[index], events)
+    told_changes(contact, after.contacts[index], events)
   }
 
   require every index, watch in before.watches {

@@ -8,7 +8,7 @@ part of proved
 pub fn integrate_learns_whole_bounce(edit contact: Contact, flickers: [Duration], later: Duration) {
   spec last = flickers.size - 1
   spec max_wait = (old contact).input.max_wait
-  proved require contact.input.method is :integrate, contact.handover is none
+  proved require contact.input.method is :integrate, not contact.has_old_burst()
   proved require flickers.size > 0, contact.is_valid_at(flickers[0])
   proved require later - flickers[last] >= contact.input.max_wait
   proved require every index in 1..flickers.size {
@@ -19,8 +19,9 @@ pub fn integrate_learns_whole_bounce(edit contact: Contact, flickers: [Duration]
 
   _ = contact.update(flickers[0], not contact.reads_on)
   for index in 1..flickers.size {
-    invariant contact.burst?.last_flicker == flickers[index - 1]
-    invariant contact.bounce_started_at <= flickers[0] and contact.handover is none
+    invariant contact.burst?.so_far.last_flicker == flickers[index - 1]
+    invariant contact.burst is some(burst) and burst.bounce_started_at <= flickers[0]
+    invariant not contact.has_old_burst()
 
     _ = contact.update(flickers[index], not contact.reads_on)
   }

@@ -73,6 +73,8 @@ pub fn extra_reading_changes_no_pair(
 
   spec first = lone.first.moves(next.at, next.first_is_on)
   spec second = lone.second.moves(next.at, next.second_is_on)
+  prove lone.first.moves(extra_at, extra.first_is_on) == moves_until(extra_at, first)
+  prove lone.second.moves(extra_at, extra.second_is_on) == moves_until(extra_at, second)
   prove between.first.moves(next.at, next.first_is_on) == moves_after(extra_at, first)
   prove between.second.moves(next.at, next.second_is_on) == moves_after(extra_at, second)
   proof moves_can_be_split(lone.watch, extra_at, next.at, first, second)
