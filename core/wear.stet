@@ -9,12 +9,39 @@ import ./settings { BounceTimes, Input }
 // How many changes in one direction a median covers.
 const window = 15
 
-// The bounce of a contact's changes in one direction.
+// What a direction's bounce is judged against. Each kind holds a typical bounce.
+type Baseline =
+  | learned(typical: Duration, third_longest: Duration)
+  | from_version_1(typical: Duration)
+  | given(typical: Duration)
+
+fn Baseline.typical(self) -> Duration {
+  match self {
+    :learned(typical, _) | :from_version_1(typical) | :given(typical) => typical
+  }
+}
+
+// A direction becomes worn once its recent bounce is over this.
+fn Baseline.limit(self, input: Input) -> Duration {
+  allowed = match self {
+    // Polling may only sometimes see a bounce, so a learned median can be far below the real one.
+    :learned(typical, third) => max(typical * input.wear_factor, third)
+    :from_version_1(typical) | :given(typical) => typical * input.wear_factor
+  }
+
+  allowed + input.wear_margin
+}
+
+// It stays worn while it's over this, so that one near its limit isn't flagged over and over.
+fn Baseline.halfway_back(self, input: Input) -> Duration {
+  @typical() + (@limit(input) - @typical()) / 2
+}
+
+// The bounce of a contact's changes in one direction. Its fields are the saved text's, so the first
+// two can't be a Baseline. Read them through `own_baseline`.
 type Trend {
-  // The median of the first lengths. A baseline that's given is never kept here, since it would
-  // then be saved. But a text from version 1 may hold one, even before any lengths.
+  // The median of the first lengths, and the third longest of them.
   baseline: Duration? = none,
-  // The third longest of those first lengths. It's none beside a baseline from version 1.
   third_longest: Duration? = none,
   // The median of `lengths`, once they've all been measured.
   recent: Duration? = none,
@@ -86,32 +113,49 @@ pub fn Wear.could_be_from_version_1(self) -> Bool {
   @turning_on.third_longest is none and @turning_off.third_longest is none
 }
 
+// Returns none while the direction is still learning. A baseline that's given is never kept here,
+// since it would then be saved. But version 1 did keep one, even before any lengths.
+fn Trend.own_baseline(self) -> Baseline? {
+  typical = try @baseline
+  if @third_longest is some(third) { :learned(typical, third) } else { :from_version_1(typical) }
+}
+
 fn Trend.is_possible(self) -> Bool {
-  if @lengths.any(length => length < 0s) or (@baseline else 0s) < 0s { return false }
-  recent = @recent else return not @is_worn and @third_longest is none
-  baseline = @baseline else return false
-  recent == median(@lengths) and (@third_longest else baseline) >= baseline
+  if @lengths.any(length => length < 0s) { return false }
+
+  // A direction is only judged once it has a whole window of lengths.
+  has_window = @recent is not none
+  if has_window and @recent != median(@lengths) { return false }
+  if @is_worn and not has_window { return false }
+
+  // It learns its baseline from the first of those windows.
+  match @own_baseline() {
+    none => not has_window and @third_longest is none
+    some(:learned(typical, third)) => has_window and 0s <= typical <= third
+    some(:from_version_1(typical) | :given(typical)) => typical >= 0s
+  }
 }
 
 fn Trend.record(edit self, input: Input, given: Duration?, bounce: Duration) {
-  @lengths[@next_slot] = bounce
+  recent = @add_length(bounce) else return
+  own = @own_baseline() else @learn_baseline(recent)
+  baseline = given.map(typical => Baseline.given(typical)) else own
+  @is_worn = recent > if @is_worn { baseline.halfway_back(input) } else { baseline.limit(input) }
+}
+
+// Returns the recent bounce, or none until there's a whole window of lengths.
+fn Trend.add_length(edit self, length: Duration) -> Duration? {
+  @lengths[@next_slot] = length
   @next_slot = (@next_slot + 1) % window
-  if @recent is none and @next_slot != 0 { return }
+  if @recent is not none or @next_slot == 0 { @recent = median(@lengths) }
+  @recent
+}
 
-  recent = median(@lengths)
-  learned = @baseline else recent
-  @recent = recent
-  if @baseline is none { @third_longest = third_longest(@lengths) }
-  @baseline = learned
-
-  // Polling may only sometimes see a bounce, so a learned median can be far below the real one.
-  baseline = given else learned
-  var allowed = baseline * input.wear_factor
-  if given is none and @third_longest is some(seen) { allowed = max(allowed, seen) }
-  limit = allowed + input.wear_margin
-
-  // A worn contact has to get halfway back, so that one near its limit isn't flagged over and over.
-  @is_worn = recent > if @is_worn { baseline + (limit - baseline) / 2 } else { limit }
+fn Trend.learn_baseline(edit self, typical: Duration) -> Baseline {
+  third = third_longest(@lengths)
+  @baseline = typical
+  @third_longest = third
+  :learned(typical, third)
 }
 
 fn median(take lengths: [Duration; window]) -> Duration {
