@@ -6,20 +6,22 @@ pub module
 
 must only panic explicitly
 
-part proofs/faults
+part specs/debouncer
 
 import ./core/burst
 import ./core/contact { Contact }
-import ./core/deadlines { earlier, is_due, is_no_later }
+import ./core/deadlines { is_due }
 import ./core/event
 import ./core/history { History }
-import ./core/merging { merge }
-import ./core/moves { Moves, moves_in, moves_of }
 import ./core/pair_watch { PairWatch }
+import ./core/panel {
+  acted_alone, earliest_deadline, has_distinct_bits, has_distinct_pairs, is_earliest_deadline,
+  starts_alone, told_changes, update_contacts, update_watches, watched_alone,
+}
 import ./core/settings
 import ./specs/events {
-  Source, are_on_time, clears_keep_level, events_of, flag_after, flags_chain, is_about, is_in_order,
-  level_after, levels_chain, other_sources_keep_flag, source_of,
+  are_on_time, clears_keep_level, events_of, flag_after, flags_chain, is_in_order, level_after,
+  levels_chain, other_sources_keep_flag, source_of,
 }
 
 pub type Bit = settings.Bit
@@ -397,226 +399,4 @@ pub fn Debouncer.save(self) -> Text {
   }
 
   History { inputs: @contacts.map(contact => contact.save()), faults: @faults() }.to_text()
-}
-
-// Whether `faults` lists a fault, for claims to name.
-pub spec fn Debouncer.has_fault(self, fault: Fault) -> Bool {
-  (any contact in @contacts { contact.has_fault(fault) })
-    or (any watch in @watches { watch.has_fault(fault) })
-}
-
-// An input's reported level, or none if the bit isn't one.
-internal spec fn Debouncer.level(self, bit: Bit) -> Bool? {
-  @contacts.first_where(contact => contact.input.bit == bit)?.is_on
-}
-
-// Whether an input's edges among some events strictly alternate, from a level to its present one.
-internal spec fn Debouncer.follows_edges(self, bit: Bit, was_on: Bool, events: [Event]) -> Bool {
-  @level(bit) is some(is_on) and level_after(was_on, events_of(:input(bit), events)) == is_on
-}
-
-// These two let the laws about whole runs say what state a Debouncer is in.
-internal spec fn Debouncer.has_contact(self, index: Int, contact: Contact) -> Bool {
-  0 <= index < @contacts.size and identical(@contacts[index], contact)
-}
-
-internal spec fn Debouncer.has_watch(self, index: Int, watch: PairWatch) -> Bool {
-  0 <= index < @watches.size and @watches[index] == watch
-}
-
-fn update_contacts(edit contacts: [Contact], now: Duration, word: u64) -> List<Event> {
-  proved require has_distinct_bits(contacts), every contact in contacts { contact.is_valid_at(now) }
-  claim is_in_order(result) and every contact in contacts { not is_due(contact.deadline(), now) }
-  claim every contact in contacts {
-    contact.is_valid_at(now) and contact.reads_on == contact.input.reads_on(word)
-  }
-
-  claim every source: Source {
-    if every contact in old contacts { source != :input(contact.input.bit) } {
-      events_of(source, result) == []
-    }
-  }
-
-  claim every deadline: Duration? {
-    if every before in old contacts { is_no_later(deadline, before.deadline()) } {
-      are_on_time(result, deadline, now)
-    }
-  }
-
-  claim every index, before in old contacts {
-    acted_alone(before, now, word, contacts[index], result)
-  }
-
-  claim every index, before in old contacts { told_changes(before, contacts[index], result) }
-
-  var events = List<Event>()
-  for index in 0..contacts.size {
-    invariant every done in 0..index {
-      acted_alone((old contacts)[done], now, word, contacts[done], events)
-    }
-
-    invariant every done in 0..index { told_changes((old contacts)[done], contacts[done], events) }
-    invariant every later in index..contacts.size {
-      identical(contacts[later], (old contacts)[later])
-        and events_of(:input((old contacts)[later].input.bit), events) == []
-    }
-
-    edit contact = contacts[index]
-    merge(edit events, contact.update(now, contact.input.reads_on(word)))
-  }
-
-  events
-}
-
-fn update_watches(edit watches: [PairWatch], now: Duration, edit events: List<Event>) {
-  proved require has_distinct_pairs(watches),
-    every watch in watches { can_watch(watch, now, events) }
-  proved require every watch in watches { events_of(watch.source(), events) == [] }
-  claim if is_in_order(old events) { is_in_order(events) }
-  claim every bit: Bit {
-    events_of(:input(bit), events) == events_of(:input(bit), old events)
-  }
-
-  claim every source: Source {
-    if every watch in old watches { watch.source() != source } {
-      events_of(source, events) == events_of(source, old events)
-    }
-  }
-
-  claim every index, before in old watches { watched_alone(before, now, watches[index], events) }
-  claim every index, before in old watches { watches[index].pair == before.pair }
-  claim every watch in watches { watch.is_valid_at(now) and not is_due(watch.deadline(), now) }
-  claim every deadline: Duration? {
-    if are_on_time(old events, deadline, now)
-        and every before in old watches { is_no_later(deadline, before.deadline()) } {
-      are_on_time(events, deadline, now)
-    }
-  }
-
-  for index in 0..watches.size {
-    invariant every later in index..watches.size {
-      watches[later] == (old watches)[later]
-        and events_of((old watches)[later].source(), events) == []
-    }
-
-    invariant every bit: Bit {
-      events_of(:input(bit), events) == events_of(:input(bit), old events)
-    }
-
-    invariant every done in 0..index { watches[done].pair == (old watches)[done].pair }
-    invariant every done in 0..index {
-      watched_alone((old watches)[done], now, watches[done], events)
-    }
-
-    invariant every done in 0..index {
-      watches[done].is_valid_at(now) and not is_due(watches[done].deadline(), now)
-    }
-
-    edit watch = watches[index]
-    first = moves_of(watch.pair.first, events)
-    second = moves_of(watch.pair.second, events)
-    merge(edit events, watch.update(now, first, second))
-  }
-}
-
-fn earliest_deadline(contacts: [Contact], watches: [PairWatch]) -> Duration? {
-  claim is_earliest_deadline(result, contacts, watches)
-
-  var earliest: Duration? = none
-  for contact in contacts { earliest = earlier(earliest, contact.deadline()) }
-  for watch in watches { earliest = earlier(earliest, watch.deadline()) }
-  earliest
-}
-
-spec fn is_earliest_deadline(
-  deadline: Duration?,
-  contacts: [Contact],
-  watches: [PairWatch],
-) -> Bool {
-  (every contact in contacts { is_no_later(deadline, contact.deadline()) })
-    and (every watch in watches { is_no_later(deadline, watch.deadline()) })
-    and (deadline is none
-      or (any contact in contacts { contact.deadline() == deadline })
-      or (any watch in watches { watch.deadline() == deadline }))
-}
-
-spec fn has_distinct_bits(contacts: [Contact]) -> Bool {
-  every index, contact in contacts {
-    every other in 0..index { contacts[other].input.bit != contact.input.bit }
-  }
-}
-
-spec fn has_distinct_pairs(watches: [PairWatch]) -> Bool {
-  every index, watch in watches {
-    every other in 0..index { watches[other].source() != watch.source() }
-  }
-}
-
-// Whether a pair's watch starts from its own settings and its own inputs' levels.
-spec fn starts_alone(
-  watch: PairWatch,
-  pair: Pair,
-  inputs: [Input],
-  now: Duration,
-  word: u64,
-) -> Bool {
-  pair.timeout > 0s
-    and inputs.first_where(input => input.bit == pair.first) is some(first)
-    and inputs.first_where(input => input.bit == pair.second) is some(second)
-    and watch == PairWatch.new(pair, now, first.reads_on(word), second.reads_on(word))
-}
-
-// Whether a contact has its new settings, and whatever those are, just the wear that was saved.
-spec fn has_resumed(contact: Contact, input: Input, history: History) -> Bool {
-  contact.input == input
-    and if history.input(input.bit) is some(saved) { contact.wear == saved.wear }
-}
-
-// Whether a sample left a contact as its own bit alone would have, and gave it just those events.
-spec fn acted_alone(
-  before: Contact,
-  now: Duration,
-  word: u64,
-  after: Contact,
-  events: [Event],
-) -> Bool {
-  alone = before.updated(now, before.input.reads_on(word))
-  identical(after, alone.0) and events_of(:input(before.input.bit), events) == alone.1
-}
-
-// Whether a contact is like one that has just been started at its reported level. If a burst was
-// under way, it has the same empty history, but keeps that burst as the old switch's.
-spec fn started_afresh(before: Contact, after: Contact) -> Bool {
-  fresh = Contact.new(before.input, before.is_on)
-  if before.burst is none { return identical(after, fresh) }
-  identical(after.save(), fresh.save())
-    and after.input == before.input
-    and after.burst?.so_far == before.burst?.so_far
-    and after.has_old_burst()
-}
-
-// Whether a sample's events tell of each change to a contact's level and faults.
-spec fn told_changes(before: Contact, after: Contact, events: [Event]) -> Bool {
-  own_events = events_of(:input(before.input.bit), events)
-  after.input == before.input
-    and level_after(before.is_on, own_events) == after.is_on
-    and every fault: Fault {
-      flag_after(fault, before.has_fault(fault), own_events) == after.has_fault(fault)
-    }
-}
-
-spec fn moves_for(bit: Bit, events: [Event]) -> Moves { moves_in(events_of(:input(bit), events)) }
-
-spec fn can_watch(watch: PairWatch, now: Duration, events: [Event]) -> Bool {
-  watch.can_take(moves_for(watch.pair.first, events), now)
-    and watch.can_take(moves_for(watch.pair.second, events), now)
-}
-
-// Whether a sample left a pair as its own inputs' edges alone would have, and gave it just those
-// events.
-spec fn watched_alone(before: PairWatch, now: Duration, after: PairWatch, events: [Event]) -> Bool {
-  if not can_watch(before, now, events) { return false }
-  alone =
-    before.updated(now, moves_for(before.pair.first, events), moves_for(before.pair.second, events))
-  after == alone.0 and events_of(before.source(), events) == alone.1
 }
