@@ -6,6 +6,7 @@ pub module
 
 must only panic explicitly
 
+part core/restoring
 part specs/debouncer
 
 import ./core/burst
@@ -16,12 +17,12 @@ import ./core/history { History }
 import ./core/pair_watch { PairWatch }
 import ./core/panel {
   acted_alone, earliest_deadline, has_distinct_bits, has_distinct_pairs, is_earliest_deadline,
-  starts_alone, told_changes, update_contacts, update_watches, watched_alone,
+  start_watches, starts_alone, told_changes, update_contacts, update_watches, watched_alone,
 }
 import ./core/settings
 import ./specs/events {
-  are_on_time, clears_keep_level, events_of, flag_after, flags_chain, is_in_order, level_after,
-  levels_chain, other_sources_keep_flag, source_of,
+  Source, are_on_time, clears_keep_level, events_of, flag_after, flags_chain, is_in_order,
+  level_after, levels_chain, other_sources_keep_flag, source_of,
 }
 
 pub type Bit = settings.Bit
@@ -80,13 +81,7 @@ pub type Debouncer {
 // Starts from a first sample, which gives each input its level and makes no edges.
 pub fn Debouncer.new(inputs: [Input], now: Duration, word: u64, pairs: [Pair] = []) -> Debouncer
     fails SetupError {
-  claim succeeds
-    == (settings.are_valid_inputs(inputs)
-      and settings.are_valid_pairs(pairs)
-      and every pair in pairs {
-        settings.has_input(inputs, pair.first) and settings.has_input(inputs, pair.second)
-      })
-
+  claim succeeds == settings.are_valid(inputs, pairs)
   claim if succeeds { result.now == now and result.word == word }
   claim if succeeds {
     result.contacts.size == inputs.size and every index, contact in result.contacts {
@@ -104,19 +99,9 @@ pub fn Debouncer.new(inputs: [Input], now: Duration, word: u64, pairs: [Pair] = 
     every fault: Fault { not result.has_fault(fault) }
   }
 
-  settings.check_inputs(inputs)
-  settings.check_pairs(pairs)
-
-  var watches = List<PairWatch>()
-  for index, pair in pairs {
-    invariant watches.size == index
-
-    first = settings.find_input(inputs, pair.first)
-    second = settings.find_input(inputs, pair.second)
-    watches.push(PairWatch.new(pair, now, first.reads_on(word), second.reads_on(word)))
-  }
-
+  settings.check(inputs, pairs)
   contacts = inputs.map(input => Contact.new(input, input.reads_on(word)))
+  watches = start_watches(inputs, pairs, now, word)
   next_deadline = earliest_deadline(contacts, watches)
   Debouncer { contacts, watches, now, word, next_deadline }
 }
@@ -131,12 +116,7 @@ pub fn Debouncer.resume(
   word: u64,
   pairs: [Pair] = [],
 ) -> (Debouncer, List<Event>) fails SetupError | BadText {
-  spec has_valid_settings = settings.are_valid_inputs(inputs)
-    and settings.are_valid_pairs(pairs)
-    and every pair in pairs {
-      settings.has_input(inputs, pair.first) and settings.has_input(inputs, pair.second)
-    }
-
+  spec has_valid_settings = settings.are_valid(inputs, pairs)
   claim (fails SetupError) == not has_valid_settings
   claim succeeds == (has_valid_settings and History.from_text(text) is not none)
 
@@ -144,94 +124,25 @@ pub fn Debouncer.resume(
     every event in result.1 { event.confirmed_at() == now }
   }
 
-  // The events lead from the saved faults and levels to the new ones.
   claim if succeeds and History.from_text(text) is some(history) {
-    every fault: Fault {
-      flag_after(fault, history.faults.has(fault), result.1) == result.0.has_fault(fault)
-    }
+    leads_from_history(history, inputs, word, result.1, result.0)
   }
 
   claim if succeeds and History.from_text(text) is some(history) {
-    every input in inputs {
-      result.0.follows_edges(input.bit, history.level(input, word), result.1)
-    }
-  }
-
-  claim if succeeds and History.from_text(text) is some(history) {
-    result.0.contacts.size == inputs.size
-      and every index, contact in result.0.contacts { has_resumed(contact, inputs[index], history) }
+    result.0.has_resumed(history, inputs)
   }
 
   // Bad settings are reported ahead of bad text.
-  _ = Debouncer.new(inputs, now, word, pairs)
+  settings.check(inputs, pairs)
   history = History.from_text(text) else fail BadText {}
 
   var debouncer = Debouncer.restore(history, inputs, now, word, pairs)
+  spec restored = debouncer
   clears = history.clears(debouncer.faults(), now)
   events = debouncer.update(now, word) catch TimeWentBack(_) { never }
   for edit contact in debouncer.contacts { contact.note_restart() }
-  prove every fault: Fault {
-    flag_after(fault, history.faults.has(fault), clears + events) == debouncer.has_fault(fault)
-  } by {
-    flags_chain(fault, history.faults.has(fault), clears, events)
-  }
-
-  prove every input in inputs {
-    debouncer.follows_edges(input.bit, history.level(input, word), clears + events)
-  } by {
-    clears_keep_level(history.level(input, word), events_of(:input(input.bit), clears))
-    levels_chain(
-      history.level(input, word),
-      events_of(:input(input.bit), clears),
-      events_of(:input(input.bit), events),
-    )
-  }
-
+  proof resuming_chains(history, inputs, word, clears, restored, events, debouncer)
   (debouncer, clears + events)
-}
-
-// Returns a debouncer that's at rest at the saved levels, and is about to be given the first word.
-fn Debouncer.restore(
-  history: History,
-  inputs: [Input],
-  now: Duration,
-  word: u64,
-  pairs: [Pair],
-) -> Debouncer fails SetupError {
-  proved require settings.are_valid_inputs(inputs), history.is_consistent()
-  claim succeeds
-    == (settings.are_valid_pairs(pairs) and every pair in pairs {
-      settings.has_input(inputs, pair.first) and settings.has_input(inputs, pair.second)
-    })
-
-  claim if succeeds { result.now == now }
-  claim if succeeds {
-    every input in inputs { result.level(input.bit) == history.level(input, word) }
-  }
-
-  claim if succeeds {
-    result.contacts.size == inputs.size and every index, contact in result.contacts {
-      contact.burst is none and has_resumed(contact, inputs[index], history)
-    }
-  }
-
-  claim if succeeds {
-    every fault: Fault {
-      if result.has_fault(fault) { history.faults.has(fault) }
-    }
-  }
-
-  fresh = Debouncer.new(inputs, now, history.saved_word(inputs, word), pairs)
-  contacts = inputs.map(input => {
-    saved = history.input(input.bit) else return Contact.new(input, input.reads_on(word))
-    Contact.restore(input, saved)
-  })
-
-  watches = fresh.watches.map(watch => {
-    if history.faults.has(watch.fault()) { watch.with_saved_flag() } else { watch }
-  })
-
-  Debouncer { ..fresh, contacts, watches, next_deadline: earliest_deadline(contacts, watches) }
 }
 
 // Takes a sample, and returns what has been confirmed since the last one, in that order. The last
@@ -262,19 +173,9 @@ pub fn Debouncer.update(edit self, now: Duration, word: u64) -> List<Event> fail
     every index, before in old @watches { watched_alone(before, now, @watches[index], result) }
   }
 
-  // The events tell of each fault that comes or goes, and of no other.
-  claim if succeeds {
-    every fault: Fault {
-      flag_after(fault, (old self).has_fault(fault), result) == @has_fault(fault)
-    }
-  }
-
-  // Each input's edges lead from its old level to its new one.
-  claim if succeeds {
-    every bit: Bit {
-      if (old self).level(bit) is some(was_on) { @follows_edges(bit, was_on, result) }
-    }
-  }
+  // The events tell of each fault that comes or goes and each change of level, and of no other.
+  claim if succeeds { leads_to_faults(old self, result, self) }
+  claim if succeeds { leads_to_levels(old self, result, self) }
 
   if now < @now { fail TimeWentBack { latest: @now, given: now } }
   @now = now
@@ -291,12 +192,7 @@ pub fn Debouncer.update(edit self, now: Duration, word: u64) -> List<Event> fail
 
   // The pairs' events don't hide those of the contacts.
   prove every index, before in old @contacts { told_changes(before, @contacts[index], events) }
-  prove every fault: Fault {
-    flag_after(fault, (old self).has_fault(fault), events) == @has_fault(fault)
-  } by {
-    faults_follow_events(old self, self, events, fault)
-  }
-
+  proof faults_follow_events(old self, events, self)
   events
 }
 
@@ -328,11 +224,7 @@ pub fn Debouncer.replace_switch(edit self, bit: Bit) -> List<Event> fails NotAnI
     @has_fault(fault) == ((old self).has_fault(fault) and source_of(fault) != :input(bit))
   }
 
-  claim if succeeds {
-    every fault: Fault {
-      flag_after(fault, (old self).has_fault(fault), result) == @has_fault(fault)
-    }
-  }
+  claim if succeeds { leads_to_faults(old self, result, self) }
 
   index = @contacts.find_where(contact => contact.input.bit == bit) else fail NotAnInput { bit }
   events = @contacts[index].replace_switch(@now)

@@ -7,7 +7,20 @@ import ./event { Event, Fault }
 import ./merging { merge }
 import ./moves { Moves, moves_in, moves_of }
 import ./pair_watch { PairWatch }
-import ./settings { Bit, Input, Pair }
+import ./settings { Bit, Input, Pair, are_valid }
+
+// Returns a watch for each pair, with its inputs at their levels in a word.
+pub fn start_watches(inputs: [Input], pairs: [Pair], now: Duration, word: u64) -> List<PairWatch> {
+  proved require are_valid(inputs, pairs)
+  claim result.size == pairs.size
+    and every index, watch in result { starts_alone(watch, pairs[index], inputs, now, word) }
+
+  pairs.map(pair => {
+    first = inputs.first_where(input => input.bit == pair.first) else never
+    second = inputs.first_where(input => input.bit == pair.second) else never
+    PairWatch.new(pair, now, first.reads_on(word), second.reads_on(word))
+  })
+}
 
 // Gives each contact its own bit of a sample, and returns all of their events in order.
 pub fn update_contacts(edit contacts: [Contact], now: Duration, word: u64) -> List<Event> {

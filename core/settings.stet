@@ -105,6 +105,12 @@ SetupError is Shown {
 }
 
 // The settings that a caller may give. These share nothing with the checks that they judge.
+pub spec fn are_valid(inputs: [Input], pairs: [Pair]) -> Bool {
+  are_valid_inputs(inputs) and are_valid_pairs(pairs) and every pair in pairs {
+    has_input(inputs, pair.first) and has_input(inputs, pair.second)
+  }
+}
+
 pub spec fn are_valid_inputs(inputs: [Input]) -> Bool {
   every index, input in inputs {
     0s < input.min_wait <= (input.first_wait else input.max_wait) <= input.max_wait
@@ -117,7 +123,7 @@ pub spec fn are_valid_inputs(inputs: [Input]) -> Bool {
   }
 }
 
-pub spec fn are_valid_pairs(pairs: [Pair]) -> Bool {
+spec fn are_valid_pairs(pairs: [Pair]) -> Bool {
   every index, pair in pairs {
     pair.first != pair.second and pair.timeout > 0s and every earlier in 0..index {
       pairs[earlier].first != pair.first or pairs[earlier].second != pair.second
@@ -125,11 +131,22 @@ pub spec fn are_valid_pairs(pairs: [Pair]) -> Bool {
   }
 }
 
-pub spec fn has_input(inputs: [Input], bit: Bit) -> Bool {
+spec fn has_input(inputs: [Input], bit: Bit) -> Bool {
   any input in inputs { input.bit == bit }
 }
 
-pub fn check_inputs(inputs: [Input]) fails SetupError {
+pub fn check(inputs: [Input], pairs: [Pair]) fails SetupError {
+  claim succeeds == are_valid(inputs, pairs)
+
+  check_inputs(inputs)
+  check_pairs(pairs)
+  for pair in pairs {
+    if not inputs.any(input => input.bit == pair.first) { fail :not_an_input(pair.first) }
+    if not inputs.any(input => input.bit == pair.second) { fail :not_an_input(pair.second) }
+  }
+}
+
+fn check_inputs(inputs: [Input]) fails SetupError {
   claim succeeds == are_valid_inputs(inputs)
 
   for index, input in inputs {
@@ -140,7 +157,7 @@ pub fn check_inputs(inputs: [Input]) fails SetupError {
   }
 }
 
-pub fn check_pairs(pairs: [Pair]) fails SetupError {
+fn check_pairs(pairs: [Pair]) fails SetupError {
   claim succeeds == are_valid_pairs(pairs)
 
   for index, pair in pairs {
@@ -153,8 +170,4 @@ pub fn check_pairs(pairs: [Pair]) fails SetupError {
       fail :repeated_pair(first, second)
     }
   }
-}
-
-pub fn find_input(inputs: [Input], bit: Bit) -> Input fails SetupError {
-  inputs.first_where(input => input.bit == bit) else fail :not_an_input(bit)
 }

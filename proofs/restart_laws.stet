@@ -4,18 +4,14 @@
 part of proved
 
 import ../core/settings { Bit }
-import ../debounce { BadText, NotAnInput }
+import ../debounce { BadText, NotAnInput, leads_to_faults, leads_to_levels }
 import ../specs/events { clears_keep_level }
 
 pub type Call = sample(Sample) | replacement(Bit)
 
 fn make_call(edit debouncer: Debouncer, call: Call) -> List<Event> fails TimeWentBack | NotAnInput {
   claim if succeeds { leads_to_faults(old debouncer, result, debouncer) }
-  claim if succeeds {
-    every bit: Bit {
-      if (old debouncer).level(bit) is some(was_on) { debouncer.follows_edges(bit, was_on, result) }
-    }
-  }
+  claim if succeeds { leads_to_levels(old debouncer, result, debouncer) }
 
   match call {
     :sample(sample) => debouncer.update(sample.at, sample.word)
@@ -58,12 +54,6 @@ pub fn faults_alternate_across_restarts(edit debouncer: Debouncer, runs: [Run]) 
   }
 
   events
-}
-
-pub spec fn leads_to_faults(before: Debouncer, events: [Event], after: Debouncer) -> Bool {
-  every fault: Fault {
-    flag_after(fault, before.has_fault(fault), events) == after.has_fault(fault)
-  }
 }
 
 proof fn faults_chain(
