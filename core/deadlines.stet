@@ -8,7 +8,8 @@ pub fn deadline_after(start: Duration, wait: Duration) -> Duration? {
 }
 
 pub fn earlier(first: Duration?, second: Duration?) -> Duration? {
-  if first is some(a) and second is some(b) { min(a, b) } else { first else second }
+  at = second else return first
+  min(first else at, at)
 }
 
 pub spec fn is_no_later(first: Duration?, second: Duration?) -> Bool {

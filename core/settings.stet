@@ -138,23 +138,33 @@ spec fn has_input(inputs: [Input], bit: Bit) -> Bool {
 pub fn check(inputs: [Input], pairs: [Pair]) fails SetupError {
   claim succeeds == are_valid(inputs, pairs)
 
-  check_inputs(inputs)
+  is_input = check_inputs(inputs)
   check_pairs(pairs)
   for pair in pairs {
-    if not inputs.any(input => input.bit == pair.first) { fail :not_an_input(pair.first) }
-    if not inputs.any(input => input.bit == pair.second) { fail :not_an_input(pair.second) }
+    if not is_input[pair.first] { fail :not_an_input(pair.first) }
+    if not is_input[pair.second] { fail :not_an_input(pair.second) }
   }
 }
 
-fn check_inputs(inputs: [Input]) fails SetupError {
+// Returns which bits are inputs.
+fn check_inputs(inputs: [Input]) -> [Bool; 64] fails SetupError {
   claim succeeds == are_valid_inputs(inputs)
+  claim if succeeds {
+    every bit: Bit { result[bit] == has_input(inputs, bit) }
+  }
 
+  var is_input = [false; 64]
   for index, input in inputs {
-    if inputs[..index].any(other => other.bit == input.bit) { fail :repeated_bit(input.bit) }
+    invariant every bit: Bit { is_input[bit] == has_input(inputs[..index], bit) }
+
+    if is_input[input.bit] { fail :repeated_bit(input.bit) }
     if not input.has_valid_waits() { fail :bad_waits(input.bit) }
     if not input.has_valid_wear_limits() { fail :bad_wear_limits(input.bit) }
     if input.max_burst < 0s { fail :bad_max_burst(input.bit) }
+    is_input[input.bit] = true
   }
+
+  is_input
 }
 
 fn check_pairs(pairs: [Pair]) fails SetupError {
