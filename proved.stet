@@ -1,261 +1,49 @@
-// Laws about whole runs of readings. They're about one Contact, and `Debouncer.update` claims that
-// each of its inputs behaves exactly as a lone Contact does. The package's users can't import this.
+// Laws about whole runs, each stated as a function that makes the real calls. The package's users
+// can't import this. The laws are in the parts, and this file has what those share.
 
-part proofs/fault_laws
+// About one Contact, or its Wear.
+part proofs/edge_laws
 part proofs/learning_laws
+part proofs/wear_laws
+
+// About one pair.
 part proofs/pair_laws
 part proofs/pair_timing
-part proofs/restart_laws
-part proofs/wear_laws
-part proofs/whole_runs
 
-import ./core/burst { OpenBurst }
+// That a Debouncer's inputs and pairs behave just as those lone ones do.
+part proofs/independence_laws
+
+// About a whole Debouncer, and what a replacement does to one Contact.
+part proofs/fault_laws
+part proofs/replacement_laws
+part proofs/restart_laws
+
 import ./core/contact { Contact }
 import ./core/event { Event }
 import ./core/settings { Input }
+import ./debounce { Debouncer, Pair, SetupError, TimeWentBack }
 import ./specs/events { level_after, levels_chain }
 
+// What a Debouncer, a lone Contact and a lone pair are given.
+pub data Sample { at: Duration, word: u64 }
 pub data Reading { at: Duration, is_on: Bool }
+pub data PairReading { at: Duration, first_is_on: Bool, second_is_on: Bool }
+
+pub trait Timed { time(self) -> Duration }
+
+Reading is Timed {
+  fn time(self) -> Duration { @at }
+}
+
+PairReading is Timed {
+  fn time(self) -> Duration { @at }
+}
 
 // Whether readings come in order of time, and none is from before a start.
-pub spec fn follow(start: Duration, readings: [Reading]) -> Bool {
-  every index, reading in readings { time_before(start, readings, index) <= reading.at }
+pub spec fn follow<T: Timed>(start: Duration, readings: [T]) -> Bool {
+  every index, reading in readings { time_before(start, readings, index) <= reading.time() }
 }
 
-pub spec fn time_before(start: Duration, readings: [Reading], index: Int) -> Duration {
-  readings.get(index - 1)?.at else start
-}
-
-// An input's edges strictly alternate, over any number of calls.
-pub fn edges_alternate(edit contact: Contact, start: Duration, readings: [Reading]) -> List<Event> {
-  proved require contact.is_valid_at(start), follow(start, readings)
-  claim level_after(old contact.is_on, result) == contact.is_on
-
-  var events = List<Event>()
-  for index, reading in readings {
-    // Each reading leaves the contact fit to take the next.
-    invariant contact.is_valid_at(time_before(start, readings, index))
-
-    more = contact.update(reading.at, reading.is_on)
-    proof levels_chain(old contact.is_on, events, more)
-    events.extend(more)
-  }
-
-  events
-}
-
-// An input at rest flickers any number of times, and neither level serves its shortest wait.
-// However late the next reading comes, every edge is dated from the first flicker.
-pub fn edges_date_from_first_flicker(
-  edit contact: Contact,
-  flickers: [Duration],
-  later: Duration,
-) -> List<Event> {
-  proved require flickers.size > 0, contact.is_valid_at(flickers[0]), contact.burst is none
-  proved require flickers[flickers.size - 1] <= later
-  proved require every index in 1..flickers.size {
-    0s <= flickers[index] - flickers[index - 1] < contact.input.min_wait
-  }
-
-  proved require if contact.input.method is :integrate {
-    every index in 1..flickers.size { lead(flickers, index) < contact.input.min_wait }
-  }
-
-  claim are_dated(result, flickers[0])
-
-  var events = contact.update(flickers[0], not contact.reads_on)
-  for index in 1..flickers.size {
-    invariant contact.burst?.so_far.started_at == flickers[0]
-    invariant contact.burst?.so_far.last_flicker == flickers[index - 1]
-    invariant if contact.input.method is :integrate { has_counted(contact, flickers, index - 1) }
-
-    events.extend(contact.update(flickers[index], not contact.reads_on))
-  }
-
-  events + contact.update(later, contact.reads_on)
-}
-
-// An integrate burst has just started, and flickers any number of times with neither level winning.
-// It's over at a later reading just if a level has won by then, and its edge has the burst's date.
-pub fn integrate_burst_ends_at_first_win(
-  edit contact: Contact,
-  flickers: [Duration],
-  later: Duration,
-) -> List<Event> {
-  spec last = flickers.size - 1
-  proved require contact.input.method is :integrate
-  proved require flickers.size > 0, contact.is_valid_at(flickers[0]), flickers[last] <= later
-  proved require contact.burst?.so_far.started_at == flickers[0]
-
-  spec wait = (old contact).burst?.wait else 0s
-  proved require every index in 1..flickers.size {
-    flickers[index - 1] <= flickers[index] and lead(flickers, index) < wait
-  }
-
-  // Only the level that's being read can gain after the last flicker.
-  spec count = count_at(flickers, last, last % 2 == 0) + (later - flickers[last])
-  claim (contact.burst is none) == (count >= wait)
-  claim contact.is_on == if contact.burst is none { contact.reads_on } else { old contact.is_on }
-  claim are_dated(result, flickers[0])
-
-  var events = List<Event>()
-  for index in 1..flickers.size {
-    invariant contact.burst?.so_far.started_at == flickers[0]
-    invariant contact.burst?.so_far.last_flicker == flickers[index - 1]
-    invariant has_counted(contact, flickers, index - 1)
-    invariant contact.burst?.wait == wait and contact.is_on == old contact.is_on
-
-    // Any edge so far has the burst's date.
-    invariant are_dated(events, flickers[0])
-
-    events.extend(contact.update(flickers[index], not contact.reads_on))
-  }
-
-  events + contact.update(later, contact.reads_on)
-}
-
-// Integrate's count for one level at a flicker of a burst. It's time at that level less time at the
-// other, from zero at the first flicker, and it never goes below zero.
-pub spec fn count_at(flickers: [Duration], index: Int, is_new_level: Bool) -> Duration {
-  if index <= 0 or index >= flickers.size { return 0s }
-  before = count_at(flickers, index - 1, is_new_level)
-  held = flickers[index] - flickers[index - 1]
-  was_at_new_level = index % 2 == 1
-  if was_at_new_level == is_new_level { before + held } else { max(before - held, 0s) }
-}
-
-// The higher of the two levels' counts.
-pub spec fn lead(flickers: [Duration], index: Int) -> Duration {
-  max(count_at(flickers, index, true), count_at(flickers, index, false))
-}
-
-spec fn has_counted(contact: Contact, flickers: [Duration], index: Int) -> Bool {
-  is_at_new_level = index % 2 == 0
-  contact.burst?.count == count_at(flickers, index, is_at_new_level)
-    and contact.burst?.other_count == count_at(flickers, index, not is_at_new_level)
-}
-
-pub spec fn are_dated(events: [Event], at: Duration) -> Bool {
-  every event in events {
-    if event is :edge(edge) { edge.started_at == at }
-  }
-}
-
-// With settle or integrate, an edge is never dated before an earlier edge was confirmed.
-pub fn edges_never_overlap(
-  edit contact: Contact,
-  start: Duration,
-  readings: [Reading],
-) -> List<Event> {
-  proved require contact.is_valid_at(start), follow(start, readings)
-  proved require contact.input.method is :settle | :integrate
-  claim have_no_overlap(result)
-
-  var events = List<Event>()
-  for index, reading in readings {
-    invariant have_no_overlap(events)
-    invariant are_confirmed_by(
-      events,
-      contact.burst?.so_far.started_at else time_before(start, readings, index),
-    )
-
-    events.extend(contact.update(reading.at, reading.is_on))
-  }
-
-  events
-}
-
-pub spec fn have_no_overlap(events: [Event]) -> Bool {
-  every index, event in events {
-    if event is :edge(edge) { are_confirmed_by(events[..index], edge.started_at) }
-  }
-}
-
-pub spec fn are_confirmed_by(events: [Event], at: Duration) -> Bool {
-  every event in events {
-    if event is :edge(edge) { edge.confirmed_at <= at }
-  }
-}
-
-// A level that holds for the longest wait is reported, whatever came before it.
-pub fn held_level_is_reported(edit contact: Contact, reading: Reading, later: Duration) {
-  proved require contact.is_valid_at(reading.at), later - reading.at >= contact.input.max_wait
-  claim contact.is_on == reading.is_on
-
-  _ = contact.update(reading.at, reading.is_on)
-  _ = contact.update(later, reading.is_on)
-}
-
-// So is one whose switch is replaced while it holds.
-pub fn held_level_outlasts_replacement(
-  edit contact: Contact,
-  reading: Reading,
-  replaced_at: Duration,
-  later: Duration,
-) {
-  proved require contact.is_valid_at(reading.at), later - reading.at >= contact.input.max_wait
-  proved require reading.at <= replaced_at <= later
-  claim contact.is_on == reading.is_on
-
-  _ = contact.update(reading.at, reading.is_on)
-  _ = contact.update(replaced_at, reading.is_on)
-  _ = contact.replace_switch(replaced_at)
-  _ = contact.update(later, reading.is_on)
-}
-
-// A switch is replaced at any point in a burst. For as long as that burst would have gone on
-// without the replacement, it does so with it, and the new switch's history stays empty.
-pub fn replacement_never_splits_burst(
-  edit contact: Contact,
-  replaced_at: Duration,
-  readings: [Reading],
-) -> Contact {
-  proved require contact.is_valid_at(replaced_at), follow(replaced_at, readings)
-  proved require contact.burst is not none
-  claim result.burst?.so_far == contact.burst?.so_far and result.is_on == contact.is_on
-  claim result.has_old_burst()
-  claim identical(result.save(), Contact.new(contact.input, contact.is_on).save())
-
-  var replaced = contact
-  _ = replaced.replace_switch(replaced_at)
-  for index, reading in readings {
-    // The two differ only in their history, and in a wait that's no shorter for the replaced one.
-    invariant replaced.is_valid_at(time_before(replaced_at, readings, index))
-    invariant replaced.input == contact.input
-    invariant replaced.reads_on == contact.reads_on and replaced.is_on == contact.is_on
-    invariant contact.burst is some(burst)
-      and replaced.burst is some(kept)
-      and kept.wait >= burst.wait
-      and kept == OpenBurst { ..burst, origin: kept.origin, wait: kept.wait }
-    invariant replaced.has_old_burst()
-    invariant identical(replaced.save(), Contact.new(contact.input, contact.is_on).save())
-
-    if contact.deadline() is some(end) and end <= reading.at { break }
-    _ = contact.update(reading.at, reading.is_on)
-    _ = replaced.update(reading.at, reading.is_on)
-  }
-
-  replaced
-}
-
-// Noise on other bits never reaches an input.
-pub proof fn other_bits_are_ignored(input: Input, word: u64, noise: u64) {
-  require (noise & (u64(1) << input.bit)) == 0
-  claim input.reads_on(word ^ noise) == input.reads_on(word)
-}
-
-// Noise on other bits may also make a caller sample more often. That changes nothing either.
-pub fn extra_reading_changes_nothing(contact: Contact, extra_at: Duration, next: Reading) -> Bool {
-  proved require contact.is_valid_at(extra_at), extra_at <= next.at
-  claim result
-
-  (between, first_events) = contact.updated(extra_at, contact.reads_on)
-  (disturbed, second_events) = between.updated(next.at, next.is_on)
-  (undisturbed, events) = contact.updated(next.at, next.is_on)
-
-  // The extra reading either does nothing, or ends the burst.
-  prove disturbed == undisturbed
-  prove if between.burst is none { first_events + second_events == events }
-
-  disturbed == undisturbed and first_events + second_events == events
+pub spec fn time_before<T: Timed>(start: Duration, readings: [T], index: Int) -> Duration {
+  readings.get(index - 1)?.time() else start
 }

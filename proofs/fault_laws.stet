@@ -3,10 +3,7 @@
 part of proved
 
 import ../core/event { Fault }
-import ../debounce { Debouncer, Pair, SetupError, TimeWentBack }
 import ../specs/events { flag_after, flags_chain }
-
-pub data Sample { at: Duration, word: u64 }
 
 // Over any run, each fault's flags and clears strictly alternate, beginning with a flag, and
 // `faults` lists just those that were flagged last.

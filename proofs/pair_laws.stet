@@ -9,8 +9,6 @@ import ../core/pair_watch { PairWatch }
 
 pub data LonePair { first: Contact, second: Contact, watch: PairWatch }
 
-pub data PairReading { at: Duration, first_is_on: Bool, second_is_on: Bool }
-
 // The events of each contact, and the pair's own.
 pub data Reported { first: List<Event> = [], second: List<Event> = [], pair: List<Event> = [] }
 

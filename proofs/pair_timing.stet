@@ -6,9 +6,9 @@ part of proved
 import ../specs/events { level_at }
 
 // The levels that a pair's contacts started from, and all of their events since.
-pub spec data History { pair: Pair, start: PairReading, first: [Event], second: [Event] }
+pub spec data Timeline { pair: Pair, start: PairReading, first: [Event], second: [Event] }
 
-pub spec fn History.disagrees_at(self, at: Duration) -> Bool {
+pub spec fn Timeline.disagrees_at(self, at: Duration) -> Bool {
   opaque
   first = level_at(@start.first_is_on, @first, at)
   second = level_at(@start.second_is_on, @second, at)
@@ -16,24 +16,24 @@ pub spec fn History.disagrees_at(self, at: Duration) -> Bool {
 }
 
 // Whether the contacts disagreed for the whole of the timeout that led up to a time.
-pub spec fn History.is_overdue_at(self, end: Duration) -> Bool {
+pub spec fn Timeline.is_overdue_at(self, end: Duration) -> Bool {
   end - @start.at >= @pair.timeout and @disagrees_between(end - @pair.timeout, end)
 }
 
-spec fn History.disagrees_between(self, from: Duration, until: Duration) -> Bool {
+spec fn Timeline.disagrees_between(self, from: Duration, until: Duration) -> Bool {
   every at: Duration {
     if from <= at < until { @disagrees_at(at) }
   }
 }
 
-pub spec fn History.justifies(self, events: [Event]) -> Bool {
+pub spec fn Timeline.justifies(self, events: [Event]) -> Bool {
   every event in events {
     if event is :flagged(_, at) { @is_overdue_at(at) }
   }
 }
 
-pub spec fn history_of(pair: Pair, start: PairReading, reported: Reported) -> History {
-  History { pair, start, first: reported.first, second: reported.second }
+pub spec fn timeline_of(pair: Pair, start: PairReading, reported: Reported) -> Timeline {
+  Timeline { pair, start, first: reported.first, second: reported.second }
 }
 
 // After any run, a pair is flagged just if its reported levels disagree, and have done for its
@@ -50,15 +50,13 @@ pub fn pair_is_flagged_just_when_overdue(
     input.has_valid_waits() and input.max_burst >= 0s
   }
 
-  proved require every index, reading in readings {
-    latest_before(start, readings, index) <= reading.at
-  }
+  proved require follow(start.at, readings)
 
-  spec now = latest_before(start, readings, readings.size)
+  spec now = time_before(start.at, readings, readings.size)
   claim result.1
-    == (history_of(pair, start, result.0).disagrees_at(now)
-      and history_of(pair, start, result.0).is_overdue_at(now))
-  claim history_of(pair, start, result.0).justifies(result.0.pair)
+    == (timeline_of(pair, start, result.0).disagrees_at(now)
+      and timeline_of(pair, start, result.0).is_overdue_at(now))
+  claim timeline_of(pair, start, result.0).justifies(result.0.pair)
 
   var lone = LonePair {
     first: Contact.new(first, start.first_is_on),
@@ -71,29 +69,29 @@ pub fn pair_is_flagged_just_when_overdue(
     invariant stays_at(
       start.first_is_on,
       all.first,
-      latest_before(start, readings, index),
+      time_before(start.at, readings, index),
       lone.first.is_on,
     )
     invariant stays_at(
       start.second_is_on,
       all.second,
-      latest_before(start, readings, index),
+      time_before(start.at, readings, index),
       lone.second.is_on,
     )
 
     // The heart of the proof: the watch's timer always describes the edges reported so far.
-    invariant history_of(pair, start, all)
-      .is_timed_by(lone.watch, latest_before(start, readings, index))
+    invariant timeline_of(pair, start, all)
+      .is_timed_by(lone.watch, time_before(start.at, readings, index))
 
     // So each flag so far was justified.
-    invariant history_of(pair, start, all).justifies(all.pair)
+    invariant timeline_of(pair, start, all).justifies(all.pair)
 
     // Later edges can't undo that, since they come after every flag so far.
     invariant every event in all.pair {
-      event.confirmed_at() <= latest_before(start, readings, index)
+      event.confirmed_at() <= time_before(start.at, readings, index)
     }
 
-    spec latest = latest_before(start, readings, index)
+    spec latest = time_before(start.at, readings, index)
     spec before = lone
     spec earlier = all
     spec first_moves = lone.first.moves(reading.at, reading.first_is_on)
@@ -111,9 +109,9 @@ pub fn pair_is_flagged_just_when_overdue(
       start.second_is_on, earlier.second, more.second, before.second.is_on, second_moves, latest,
       reading.at,
     )
-    proof watch_follows_history(
-      history_of(pair, start, earlier),
-      history_of(pair, start, all),
+    proof watch_follows_timeline(
+      timeline_of(pair, start, earlier),
+      timeline_of(pair, start, all),
       before.watch,
       first_moves,
       second_moves,
@@ -123,20 +121,16 @@ pub fn pair_is_flagged_just_when_overdue(
 
     // New edges change nothing about the past, so earlier flags are still justified.
     proof past_flags_stand(
-      history_of(pair, start, earlier),
-      history_of(pair, start, all),
+      timeline_of(pair, start, earlier),
+      timeline_of(pair, start, all),
       earlier.pair,
       latest,
     )
   }
 
-  // A watch whose timer describes the history is flagged just when that is overdue.
-  proof flag_means_overdue(history_of(pair, start, all), lone.watch, now)
+  // A watch whose timer describes the timeline is flagged just when that is overdue.
+  proof flag_means_overdue(timeline_of(pair, start, all), lone.watch, now)
   (all, lone.watch.is_flagged)
-}
-
-pub spec fn latest_before(start: PairReading, readings: [PairReading], index: Int) -> Duration {
-  readings.get(index - 1)?.at else start.at
 }
 
 // Whether an input's events leave it at a level from some time on.
@@ -147,7 +141,7 @@ spec fn stays_at(was_on: Bool, events: [Event], from: Duration, is_on: Bool) -> 
 }
 
 // What a watch's fields mean, where `now` is the time of its latest sample.
-spec fn History.is_timed_by(self, watch: PairWatch, now: Duration) -> Bool {
+spec fn Timeline.is_timed_by(self, watch: PairWatch, now: Duration) -> Bool {
   watch.pair == @pair
     and not watch.is_carried_over
     and @start.at <= watch.parted_at
@@ -196,9 +190,9 @@ proof fn levels_at_chain(was_on: Bool, earlier: [Event], more: [Event], at: Dura
   }
 }
 
-proof fn watch_follows_history(
-  before: History,
-  after: History,
+proof fn watch_follows_timeline(
+  before: Timeline,
+  after: Timeline,
   watch: PairWatch,
   first: Moves,
   second: Moves,
@@ -217,7 +211,7 @@ proof fn watch_follows_history(
   claim after.justifies(updated.1)
 }
 
-proof fn past_flags_stand(before: History, after: History, events: [Event], latest: Duration) {
+proof fn past_flags_stand(before: Timeline, after: Timeline, events: [Event], latest: Duration) {
   require before.justifies(events), after.pair == before.pair, after.start == before.start
   require every event in events { event.confirmed_at() <= latest }
   require every at: Duration {
@@ -227,7 +221,7 @@ proof fn past_flags_stand(before: History, after: History, events: [Event], late
   claim after.justifies(events)
 }
 
-proof fn flag_means_overdue(history: History, watch: PairWatch, now: Duration) {
-  require history.is_timed_by(watch, now)
-  claim watch.is_flagged == (history.disagrees_at(now) and history.is_overdue_at(now))
+proof fn flag_means_overdue(timeline: Timeline, watch: PairWatch, now: Duration) {
+  require timeline.is_timed_by(watch, now)
+  claim watch.is_flagged == (timeline.disagrees_at(now) and timeline.is_overdue_at(now))
 }

@@ -1,5 +1,6 @@
-// Laws that run a whole Debouncer beside one lone Contact or LonePair, and say that both give the
-// same events. So the other laws hold of what a caller gets.
+// Laws that no input or pair is affected by the rest. The first two run a whole Debouncer beside
+// one lone Contact or LonePair, and say that both give the same events. So the laws about those
+// hold of what a caller gets.
 
 part of proved
 
@@ -87,4 +88,26 @@ pub fn pair_runs_as_if_alone(
   }
 
   (all, own)
+}
+
+// Noise on other bits never reaches an input.
+pub proof fn other_bits_are_ignored(input: Input, word: u64, noise: u64) {
+  require (noise & (u64(1) << input.bit)) == 0
+  claim input.reads_on(word ^ noise) == input.reads_on(word)
+}
+
+// Noise on other bits may also make a caller sample more often. That changes nothing either.
+pub fn extra_reading_changes_nothing(contact: Contact, extra_at: Duration, next: Reading) -> Bool {
+  proved require contact.is_valid_at(extra_at), extra_at <= next.at
+  claim result
+
+  (between, first_events) = contact.updated(extra_at, contact.reads_on)
+  (disturbed, second_events) = between.updated(next.at, next.is_on)
+  (undisturbed, events) = contact.updated(next.at, next.is_on)
+
+  // The extra reading either does nothing, or ends the burst.
+  prove disturbed == undisturbed
+  prove if between.burst is none { first_events + second_events == events }
+
+  disturbed == undisturbed and first_events + second_events == events
 }
