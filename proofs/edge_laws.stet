@@ -2,24 +2,6 @@
 
 part of proved
 
-// An input's edges strictly alternate, over any number of calls.
-pub fn edges_alternate(edit contact: Contact, start: Duration, readings: [Reading]) -> List<Event> {
-  proved require contact.is_valid_at(start), follow(start, readings)
-  claim level_after(old contact.is_on, result) == contact.is_on
-
-  var events = List<Event>()
-  for index, reading in readings {
-    // Each reading leaves the contact fit to take the next.
-    invariant contact.is_valid_at(time_before(start, readings, index))
-
-    more = contact.update(reading.at, reading.is_on)
-    proof levels_chain(old contact.is_on, events, more)
-    events.extend(more)
-  }
-
-  events
-}
-
 // An input at rest flickers any number of times, and neither level serves its shortest wait.
 // However late the next reading comes, every edge is dated from the first flicker.
 pub fn edges_date_from_first_flicker(

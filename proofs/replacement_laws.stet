@@ -3,6 +3,62 @@
 part of proved
 
 import ../core/burst { OpenBurst }
+import ../core/settings { Bit }
+import ../debounce { NotAnInput, leads_to_levels }
+import ../specs/events { clears_keep_level }
+
+pub type Call = sample(Sample) | replacement(Bit)
+
+// Over any samples and replacements, each input's edges strictly alternate, and so do each fault's
+// flags and clears.
+pub fn events_alternate_across_replacements(edit debouncer: Debouncer, calls: [Call]) -> List<Event>
+    fails TimeWentBack | NotAnInput {
+  spec start = old debouncer
+  claim if succeeds { leads_to_levels(start, result, debouncer) }
+  claim if succeeds { leads_to_faults(start, result, debouncer) }
+
+  var events = List<Event>()
+  for call in calls {
+    invariant leads_to_levels(start, events, debouncer)
+    invariant leads_to_faults(start, events, debouncer)
+
+    spec before = debouncer
+    more = make_call(edit debouncer, call)
+    proof faults_chain(start, events, before, more, debouncer)
+    prove every bit: Bit {
+      if start.level(bit) is some(was_on) { debouncer.follows_edges(bit, was_on, events + more) }
+    } by {
+      levels_chain(
+        start.level(bit) == true,
+        events_of(:input(bit), events),
+        events_of(:input(bit), more),
+      )
+    }
+
+    events.extend(more)
+  }
+
+  events
+}
+
+fn make_call(edit debouncer: Debouncer, call: Call) -> List<Event> fails TimeWentBack | NotAnInput {
+  claim if succeeds { leads_to_faults(old debouncer, result, debouncer) }
+  claim if succeeds { leads_to_levels(old debouncer, result, debouncer) }
+
+  match call {
+    :sample(sample) => debouncer.update(sample.at, sample.word)
+    :replacement(replaced) => {
+      clears = debouncer.replace_switch(replaced)
+      prove every bit: Bit {
+        if debouncer.level(bit) is some(is_on) { debouncer.follows_edges(bit, is_on, clears) }
+      } by {
+        clears_keep_level(debouncer.level(bit) == true, events_of(:input(bit), clears))
+      }
+
+      clears
+    }
+  }
+}
 
 // A level that holds for the longest wait is reported, even if the switch is replaced meanwhile.
 pub fn held_level_outlasts_replacement(
