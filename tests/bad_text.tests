@@ -3,21 +3,18 @@
 import bytes
 import codec
 import crc
-import debounce { BadText, Debouncer, Event, Fault, Input, Method, Pair }
+import debounce { BadText, Debouncer, Fault, Input, Pair }
 import ../core/history { History, SavedInput }
 import ../core/wear { Wear }
-import ./helpers {
-  feed, healthy_press, operate, press_ten_times, restart, status_of, watching, worn_press,
-}
-
-const plain = Input { bit: 0 }
+import ./helpers { feed, plain, restart, status_of, watching }
+import ./presses { press, steady }
 
 // Returns the text that's saved after five runs, in the fourth of which the contact wore out.
 fn worn_text() -> Text {
   var button = watching(plain)
   for run in 1..=5 {
     _ = restart(edit button, [plain], 0)
-    _ = press_ten_times(edit button, if run <= 3 { healthy_press } else { worn_press })
+    _ = press(edit button, 1, 10, if run <= 3 { steady(1ms) } else { steady(6ms, 1ms) })
   }
 
   button.save()

@@ -1,8 +1,8 @@
 import debounce { Debouncer, Input, TimeWentBack }
-import ./helpers { feed, off, on, watching }
+import ./helpers { feed, off, on, plain, watching }
 
 test "a bouncing press is one edge, dated from its first flicker" {
-  var button = watching(Input { bit: 0 })
+  var button = watching(plain)
   expect feed(edit button, [(100, 1), (101, 0), (103, 1), (127, 1)]) == []
   expect button.next_deadline == 128ms
   expect button.update(128ms, 1) == [on(0, 100ms, 128ms)]
@@ -10,17 +10,17 @@ test "a bouncing press is one edge, dated from its first flicker" {
 }
 
 test "a late sample doesn't move an edge's dates" {
-  var button = watching(Input { bit: 0 })
+  var button = watching(plain)
   expect feed(edit button, [(100, 1), (101, 0), (103, 1), (9_000_000, 0)]) == [on(0, 100ms, 128ms)]
 }
 
 test "a glitch makes no edge, and doesn't date the next one" {
-  var button = watching(Input { bit: 0 })
+  var button = watching(plain)
   expect feed(edit button, [(100, 1), (101, 0), (200, 1), (300, 1)]) == [on(0, 200ms, 225ms)]
 }
 
 test "a press has to outlast its own bounce by max_wait" {
-  var long = watching(Input { bit: 0 }), short = watching(Input { bit: 0 })
+  var long = watching(plain), short = watching(plain)
   expect feed(edit long, [(100, 1), (105, 0), (110, 1), (135, 0), (200, 0)])
     == [on(0, 100ms, 135ms), off(0, 135ms, 159_375us)]
   expect feed(edit short, [(100, 1), (105, 0), (110, 1), (134, 0), (200, 0)]) == []
@@ -46,19 +46,19 @@ test "edges come in order of confirmation, and ties in the order that the inputs
 }
 
 test "times may be negative, and may repeat" {
-  var button = Debouncer.new([Input { bit: 0 }], -1s, 0)
+  var button = Debouncer.new([plain], -1s, 0)
   expect feed(edit button, [(-10, 1), (-10, 0), (-10, 1), (50, 1)]) == [on(0, -10ms, 15ms)]
 }
 
 test "a sample from the past is refused, and changes nothing" {
-  var button = watching(Input { bit: 0 })
+  var button = watching(plain)
   expect button.update(100ms, 1) == []
   expect button.update(99ms, 0) fails TimeWentBack { latest: 100ms, given: 99ms }
   expect button.update(200ms, 1) == [on(0, 100ms, 125ms)]
 }
 
 test "a sample from before the first is refused" {
-  var button = Debouncer.new([Input { bit: 0 }], 100ms, 0)
+  var button = Debouncer.new([plain], 100ms, 0)
   expect button.update(99ms, 0) fails TimeWentBack { latest: 100ms, given: 99ms }
 }
 

@@ -1,5 +1,6 @@
 import debounce { Debouncer, Input, Method, Pair }
-import ./helpers { on, operate, status_of, without_edges }
+import ./helpers { longest, on, plain, status_of, without_edges }
+import ./presses { press, rebound }
 
 test "any input that's accepted copes with any times" (input: Input, times: List<Duration>) {
   sorted = times.sorted()
@@ -18,10 +19,8 @@ test "any input that's accepted copes with any times" (input: Input, times: List
   }
 }
 
-const longest = Duration.from_ms(Int.max_value())
-
 test "an edge keeps its date from one end of time to the other" {
-  var button = Debouncer.new([Input { bit: 0 }], -longest, 0)
+  var button = Debouncer.new([plain], -longest, 0)
   expect button.update(-longest, 1) == []
   expect button.update(longest, 1) == [on(0, -longest, -longest + 25ms)]
 }
@@ -33,8 +32,8 @@ test "a huge limit turns its flag off" {
   ]
   pair = Pair { first: 0, second: 1, should_be: :same, timeout: longest }
   var panel = Debouncer.new(inputs, 0s, 0, [pair])
-  _ = operate(edit panel, 30, 1ms, 1ms)
-  expect without_edges(operate(edit panel, 60, 3ms, 3ms)) == []
+  _ = press(edit panel, 1, 15, rebound(1ms), rebound(1ms))
+  expect without_edges(press(edit panel, 16, 45, rebound(3ms), rebound(3ms))) == []
 }
 
 test "all 64 inputs can change at once" {
@@ -46,7 +45,7 @@ test "all 64 inputs can change at once" {
 }
 
 test "a wait or a timeout that runs past the end of time sets no deadline" {
-  var button = Debouncer.new([Input { bit: 0 }], 0s, 0)
+  var button = Debouncer.new([plain], 0s, 0)
   expect button.update(longest, 1) == []
   expect button.next_deadline is none
 
@@ -57,7 +56,7 @@ test "a wait or a timeout that runs past the end of time sets no deadline" {
 }
 
 test "a deadline at the very end of time is kept" {
-  var button = Debouncer.new([Input { bit: 0 }], 0s, 0)
+  var button = Debouncer.new([plain], 0s, 0)
   expect button.update(longest - 25ms, 1) == []
   expect button.next_deadline == longest
   expect button.update(longest, 1) == [on(0, longest - 25ms, longest)]

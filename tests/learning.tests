@@ -1,5 +1,6 @@
 import debounce { Burst, Input, Method }
-import ./helpers { edge_dates, feed, flip, on, operate, status_of, watching }
+import ./helpers { edge_dates, feed, flip, on, plain, status_of, watching }
+import ./presses { clean, press, presses, rebound, starting_at }
 
 test "each burst is measured once it has ended" {
   var button = watching(Input { bit: 0, method: each(Method.all) })
@@ -17,32 +18,32 @@ test "each burst is measured once it has ended" {
 }
 
 test "the wait falls slowly to twice the bounce" {
-  var button = watching(Input { bit: 0, method: each(Method.all) })
-  _ = operate(edit button, 1, 4500us, 4500us)
-  expect status_of(button).wait == 23ms
-  _ = operate(edit button, 100, 4500us, 4500us)
-  expect status_of(button).wait == 9ms
+  var once = watching(Input { bit: 0, method: each(Method.all) }), often = copy once
+  _ = flip(edit once, starting_at(1s, rebound(4500us)), until: 2s)
+  expect status_of(once).wait == 23ms
+  _ = press(edit often, 1, 50, rebound(4500us), rebound(4500us))
+  expect status_of(often).wait == 9ms
 }
 
 test "the wait rises at once" {
   var button = watching(Input { bit: 0, first_wait: 5ms })
-  _ = operate(edit button, 1, 8ms, 8ms)
+  _ = flip(edit button, starting_at(1s, rebound(8ms)), until: 2s)
   expect status_of(button).wait == 16ms
 }
 
 test "the wait stops at its limits" {
-  var clean = watching(Input { bit: 0 }), rough = watching(Input { bit: 0, first_wait: 21ms })
-  _ = operate(edit clean, 100, 0s, 0s)
-  _ = operate(edit rough, 1, 40ms, 40ms)
-  expect status_of(clean).wait == 2ms and status_of(rough).wait == 25ms
+  var smooth = watching(plain), rough = watching(Input { bit: 0, first_wait: 21ms })
+  _ = press(edit smooth, 1, 50, rebound(0s), rebound(0s))
+  _ = flip(edit rough, starting_at(1s, rebound(40ms)), until: 2s)
+  expect status_of(smooth).wait == 2ms and status_of(rough).wait == 25ms
 }
 
 test "after a long bounce, the wait stays at its limit for a few clean changes" {
-  var button = watching(Input { bit: 0 })
+  var button = watching(plain)
   _ = flip(edit button, List.filled_by(41, index => 100ms + index * 20ms), until: 1s)
-  _ = operate(edit button, 5, 0s, 0s)
+  _ = feed(edit button, [(2000, 0), (3000, 1), (4000, 0), (5000, 1), (6000, 0), (6500, 0)])
   expect status_of(button).wait == 25ms
-  _ = operate(edit button, 1, 0s, 0s)
+  _ = feed(edit button, [(7000, 1), (7500, 1)])
   expect status_of(button).wait < 25ms
 }
 
@@ -62,10 +63,7 @@ test "a bounce whose pauses outlast the wait is still learned" {
 
 test "a pause of nearly max_wait is still covered after a clean change the other way" {
   var button = watching(Input { bit: 0, method: each(Method.all) })
-  presses = List.filled_by(20, index => (index + 1) * 1s)
-  flickers = presses.flat_map(at => [at, at + 1ms, at + 24ms, at + 500ms])
-  events = flip(edit button, flickers, until: 30s)
-  expect edge_dates(events) == presses.flat_map(at => [at, at + 500ms])
+  expect edge_dates(press(edit button, 1, 20, [0s, 1ms, 24ms])) == presses(1, 20, clean)
   expect status_of(button).recent_bounce.turning_on == 24ms
 }
 
@@ -110,9 +108,7 @@ test "a bounce that repeats is learned from one press, if its pauses are below m
   bounces = [bounce_of(closing, limits), bounce_of(each(opening, []), limits)]
   changes = List.filled_by(12, index => index * 1h)
   var flickers = List<Duration>()
-  for index, at in changes {
-    flickers.append(bounces[index % 2].map(offset => at + offset))
-  }
+  for index, at in changes { flickers.append(starting_at(at, bounces[index % 2])) }
 
   dates = dates_from(changes[2], learning, flickers)
   expect dates == dates_from(changes[2], fixed, flickers)

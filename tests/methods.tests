@@ -1,5 +1,5 @@
 import debounce { Input }
-import ./helpers { feed, off, on, watching }
+import ./helpers { feed, off, on, plain, watching }
 
 test "eager confirms at the first flicker, and ignores the bounce" {
   var button = watching(Input { bit: 0, method: :eager })
@@ -30,7 +30,7 @@ test "integrate gets through dropouts that never let settle finish" {
   var samples = List<(Int, u64)>()
   for ms in 100..600 by 10 { samples.extend([(ms, 1), (ms + 9, 0)]) }
 
-  var settling = watching(Input { bit: 0 })
+  var settling = watching(plain)
   var integrating = watching(Input { bit: 0, method: :integrate })
   expect feed(edit settling, samples) == []
   expect feed(edit integrating, samples) == [on(0, 100ms, 129ms)]

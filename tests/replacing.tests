@@ -1,9 +1,8 @@
 // Starting afresh when a switch has been replaced.
 
 import debounce { BounceTimes, Burst, Debouncer, Event, Input, Method, NotAnInput, Pair, Status }
-import ./helpers { feed, flip, off, on, press, restart, status_of, watching, without_edges }
-
-const plain = Input { bit: 0 }
+import ./helpers { feed, flip, off, on, plain, restart, status_of, watching, without_edges }
+import ./presses { press, steady }
 
 const unused = Status {
   is_on: false,
@@ -22,7 +21,8 @@ const unused = Status {
 fn worn_out(count: Int) -> Debouncer {
   var panel = Debouncer.new(List.filled_by(count, bit => Input { bit }), 0s, 0)
   bits = (u64(1) << count) - 1
-  events = press(edit panel, 1, 15, 1ms, bits) + press(edit panel, 16, 25, 6ms, bits)
+  events = press(edit panel, 1, 15, steady(1ms), bits: bits)
+    + press(edit panel, 16, 25, steady(6ms), bits: bits)
   expect without_edges(events) == List.filled_by(count, bit => Event.flagged(:worn(bit), 23.01675s))
   expect panel.update(26s, 0) == []
   panel
@@ -38,10 +38,10 @@ test "replacing a worn switch clears its wear once, and forgets its history" {
 test "the new switch learns its own baseline, and is flagged in its turn" {
   var button = worn_out(1)
   _ = button.replace_switch(0)
-  expect without_edges(press(edit button, 31, 45, 5ms)) == []
+  expect without_edges(press(edit button, 31, 45, steady(5ms))) == []
   expect status_of(button).changes == 30
   expect status_of(button).baseline == BounceTimes { turning_on: 5ms, turning_off: 0s }
-  expect without_edges(press(edit button, 46, 60, 13ms)) == [:flagged(:worn(0), 53.036s)]
+  expect without_edges(press(edit button, 46, 60, steady(13ms))) == [:flagged(:worn(0), 53.036s)]
 }
 
 test "a text that's saved after a replacement has the new switch's history" {
@@ -54,7 +54,7 @@ test "a text that's saved after a replacement has the new switch's history" {
 test "only the present settings give the new switch a wait and a baseline" {
   baseline = BounceTimes { turning_on: 2ms }
   var button = watching(Input { bit: 0, first_wait: 10ms, baseline })
-  _ = press(edit button, 1, 15, 1ms)
+  _ = press(edit button, 1, 15, steady(1ms))
   expect button.replace_switch(0) == []
   expect status_of(button) == Status { ..unused, wait: 10ms, baseline }
 

@@ -1,11 +1,11 @@
 // What becomes of faults and pairs across a restart.
 
 import debounce { BounceTimes, Debouncer, Event, Input, Pair }
-import ./helpers { feed, off, on, operate, restart, watching }
+import ./helpers { feed, flip, longest, off, on, plain, restart, watching }
+import ./presses { press, rebound, starting_at }
 
 const both: List<Input> = [Input { bit: 0 }, Input { bit: 1 }]
 const twins = Pair { first: 0, second: 1, should_be: :same, timeout: 100ms }
-const longest = Duration.from_ms(Int.max_value())
 
 // Flickers some bits every millisecond for just over a second.
 fn chatter(from_ms: Int, word: u64, bits: u64) -> List<(Int, u64)> {
@@ -13,9 +13,9 @@ fn chatter(from_ms: Int, word: u64, bits: u64) -> List<(Int, u64)> {
 }
 
 test "chatter is cleared at the first sample" {
-  var button = watching(Input { bit: 0 })
+  var button = watching(plain)
   expect feed(edit button, chatter(1000, 0, 1)) == [:flagged(:chattering(0), 2001ms)]
-  expect restart(edit button, [Input { bit: 0 }], 0) == [:cleared(:chattering(0), 0s)]
+  expect restart(edit button, [plain], 0) == [:cleared(:chattering(0), 0s)]
   expect button.faults() == []
 }
 
@@ -99,7 +99,8 @@ test "clears come first, in the order that the old run listed its faults" {
   worn = Input { bit: 0, baseline: BounceTimes { turning_on: 0s } }
   pairs = [Pair { ..twins, first: 2, second: 1, should_be: :opposite }, twins]
   var panel = Debouncer.new([Input { bit: 2 }, worn, Input { bit: 1 }], 0s, 0, pairs)
-  _ = operate(edit panel, 31, 5ms, 0s)
+  _ = press(edit panel, 1, 15, rebound(5ms))
+  _ = flip(edit panel, starting_at(16s, rebound(5ms)), until: 17s)
   _ = feed(edit panel, chatter(40_000, 1, 5))
   faults = panel.faults()
   expect faults

@@ -1,18 +1,15 @@
 // What an input keeps across a restart.
 
-import debounce { BounceTimes, Burst, Debouncer, Event, Input, Method }
-import ./helpers {
-  feed, flip, healthy_press, off, on, operate, press_ten_times, restart, status_of, watching,
-  without_edges, worn_press,
-}
+import debounce { BounceTimes, Burst, Debouncer, Input }
+import ./helpers { feed, flip, off, on, plain, restart, status_of, watching, without_edges }
+import ./presses { press, rebound, starting_at, steady }
 
-const plain = Input { bit: 0 }
 const eager = Input { bit: 0, method: :eager }
 
 test "wear is found across runs that are each too short to show it" {
   var button = watching(plain)
   for run in 1..=3 {
-    expect without_edges(press_ten_times(edit button, healthy_press)) == []
+    expect without_edges(press(edit button, 1, 10, steady(1ms))) == []
     if run == 2 {
       expect status_of(button).baseline == BounceTimes { turning_on: 1ms, turning_off: 0s }
     }
@@ -20,10 +17,11 @@ test "wear is found across runs that are each too short to show it" {
     expect restart(edit button, [plain], 0) == []
   }
 
-  expect without_edges(press_ten_times(edit button, worn_press)) == [:flagged(:worn(0), 8.01675s)]
+  expect without_edges(press(edit button, 1, 10, steady(6ms, 1ms)))
+    == [:flagged(:worn(0), 8.01675s)]
   expect restart(edit button, [plain], 0) == []
   expect button.faults() == [:worn(0)]
-  events = press_ten_times(edit button, worn_press)
+  events = press(edit button, 1, 10, steady(6ms, 1ms))
   expect events.size == 20 and without_edges(events) == []
   expect status_of(button).changes == 100 and status_of(button).wait == 10.75ms
 }
@@ -32,8 +30,9 @@ test "wear is found across runs that are each too short to show it" {
 fn days_flagged(is_restarted_daily: Bool) -> List<Int> {
   var door = watching(plain), days = List<Int>()
   for day in 0..200 {
-    bounce = 1ms + day * 50us
-    if without_edges(operate(edit door, 20, bounce, bounce)) != [] { days.push(day) }
+    bounce = rebound(1ms + day * 50us)
+    events = press(edit door, 10 * day + 1, 10 * day + 10, bounce, bounce)
+    if without_edges(events) != [] { days.push(day) }
     if is_restarted_daily { expect restart(edit door, [plain], 0) == [] }
   }
 
@@ -134,7 +133,8 @@ test "a saved aim is cut to twice the new max_wait" {
 
 test "an input that's dropped starts fresh if it's listed again" {
   var button = watching(plain)
-  _ = operate(edit button, 31, 2ms, 1ms)
+  _ = press(edit button, 1, 15, rebound(2ms), rebound(1ms))
+  _ = flip(edit button, starting_at(16s, rebound(2ms)), until: 17s)
   _ = restart(edit button, [], 0)
   expect restart(edit button, [plain], 0) == []
   expect status_of(button) == status_of(watching(plain))
@@ -142,12 +142,12 @@ test "an input that's dropped starts fresh if it's listed again" {
 
 test "a given baseline applies in place of the saved one, from the next change that way" {
   var button = watching(plain)
-  _ = operate(edit button, 30, 3ms, 3ms)
+  _ = press(edit button, 1, 15, rebound(3ms), rebound(3ms))
   input = Input { bit: 0, min_wait: 25ms, baseline: BounceTimes { turning_off: 0s } }
   expect restart(edit button, [input], 0) == []
   expect status_of(button).baseline == BounceTimes { turning_on: 3ms, turning_off: 0s }
-  expect without_edges(operate(edit button, 1, 3ms, 3ms)) == []
-  expect without_edges(operate(edit button, 1, 3ms, 3ms)) == [:flagged(:worn(0), 32s + 28ms)]
+  events = press(edit button, 1, 1, rebound(3ms), rebound(3ms))
+  expect without_edges(events) == [:flagged(:worn(0), 1.528s)]
 }
 
 test "a saved level means on or off, whichever way up the bit is now read" {

@@ -3,10 +3,11 @@
 import debounce { BounceTimes, Debouncer, Input, Pair }
 import ../core/history { History, SavedInput }
 import ../core/wear { Wear }
-import ./helpers { feed, operate, press, restart, status_of, watching, without_edges }
+import ./helpers { feed, flip, longest, plain, restart, status_of, watching, without_edges }
+import ./presses { clean, press, presses, rebound, steady }
 
 test "a save holds each input's state, and the faults" {
-  var button = watching(Input { bit: 0 })
+  var button = watching(plain)
   _ = feed(edit button, [(1000, 1), (2000, 1)])
   saved = SavedInput {
     bit: 0,
@@ -27,15 +28,16 @@ fn after_one_clean_press() -> Wear {
 }
 
 test "a save is one line of printable text, which starts with its version" {
-  var button = watching(Input { bit: 0 })
-  _ = operate(edit button, each(0, 1, 2, 40), 3ms, 1ms)
+  var button = watching(plain)
+  change_count = each(0, 1, 2, 40)
+  flickers = presses(1, 20, rebound(3ms), rebound(1ms))
+  _ = flip(edit button, flickers[..3 * change_count], until: 21s)
   text = button.save()
   expect text.starts_with("debounce-history-2:")
   expect text.bytes.all(byte => byte is '!'..='~')
 }
 
 test "a save of 64 inputs and 64 pairs is under 64KB, with every number at its largest" {
-  longest = Duration.from_ms(Int.max_value())
   var history = History { inputs: [], faults: [] }
   for bit in 0..64 {
     var wear = Wear.new()
@@ -78,8 +80,8 @@ test "a text that version 1 wrote still resumes" {
 
 // Resumes bit 0 with the defaults, and then restarts it any number of times.
 fn resumed(text: Str, restart_count: Int) -> Debouncer {
-  var button = Debouncer.resume(text, [Input { bit: 0 }], 0s, 0).0
-  for _ in 0..restart_count { expect restart(edit button, [Input { bit: 0 }], 0) == [] }
+  var button = Debouncer.resume(text, [plain], 0s, 0).0
+  for _ in 0..restart_count { expect restart(edit button, [plain], 0) == [] }
   button
 }
 
@@ -97,13 +99,13 @@ const version_1_given_and_worn =
 test "a baseline that was given to version 1 counts as learned" {
   var button = resumed(version_1_given_and_worn, each(0, 1))
   expect status_of(button).baseline.turning_on == 1ms
-  expect without_edges(press(edit button, 1, 1, 3ms)) == []
+  expect without_edges(press(edit button, 1, 1, steady(3ms))) == []
   expect button.faults() == [:worn(0)]
 }
 
 test "so it does if it was saved before 15 changes, until the switch is replaced" {
   var button = resumed(version_1_given, each(0, 1))
-  expect without_edges(press(edit button, 1, 15, 5ms)) == [:flagged(:worn(0), 15.014s)]
+  expect without_edges(press(edit button, 1, 15, steady(5ms))) == [:flagged(:worn(0), 15.014s)]
   expect status_of(button).baseline.turning_on == 1ms
   _ = button.replace_switch(0)
   expect status_of(button).baseline == BounceTimes {}
@@ -120,17 +122,18 @@ const version_1_learned =
 
 test "a baseline that version 1 learned keeps its limit, until the switch is replaced" {
   var button = resumed(version_1_learned, each(0, 1, 2))
-  expect without_edges(press(edit button, 1, 15, 5ms)) == [:flagged(:worn(0), 8.014s)]
+  expect without_edges(press(edit button, 1, 15, steady(5ms))) == [:flagged(:worn(0), 8.014s)]
 
   _ = button.replace_switch(0)
-  events = press(edit button, 16, 18, 3ms) + press(edit button, 19, 30, 0s)
-  expect without_edges(events + press(edit button, 31, 45, 5ms)) == []
+  events = press(edit button, 16, 18, steady(3ms)) + press(edit button, 19, 30, clean)
+  expect without_edges(events + press(edit button, 31, 45, steady(5ms))) == []
 }
 
 test "a baseline that version 1 had yet to learn allows for the bounces that it saw" {
   var button = resumed(version_1_learning, each(0, 1))
-  expect without_edges(press(edit button, 1, 12, 0s) + press(edit button, 13, 27, 5ms)) == []
-  expect without_edges(press(edit button, 28, 42, 6ms)) == [:flagged(:worn(0), 35.01675s)]
+  expect without_edges(press(edit button, 1, 12, clean) + press(edit button, 13, 27, steady(5ms)))
+    == []
+  expect without_edges(press(edit button, 28, 42, steady(6ms))) == [:flagged(:worn(0), 35.01675s)]
 }
 
 // Version 2 saved this after the same presses as version_1_learned. Don't regenerate it either.
@@ -140,6 +143,6 @@ const version_2_text =
 
 test "a text that version 2 wrote still resumes, with its limit" {
   var button = resumed(version_2_text, 0)
-  expect without_edges(press(edit button, 1, 15, 5ms)) == []
-  expect without_edges(press(edit button, 16, 30, 6ms)) == [:flagged(:worn(0), 23.01675s)]
+  expect without_edges(press(edit button, 1, 15, steady(5ms))) == []
+  expect without_edges(press(edit button, 16, 30, steady(6ms))) == [:flagged(:worn(0), 23.01675s)]
 }

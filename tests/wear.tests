@@ -1,66 +1,64 @@
 import debounce { BounceTimes, Event, Input, Method }
-import ./helpers { feed, flip, off, on, operate, status_of, watching, without_edges }
+import ./helpers { feed, off, on, plain, status_of, watching, without_edges }
+import ./presses { press, rebound, steady, touches }
 
 const healthy = BounceTimes { turning_on: 2ms, turning_off: 1ms }
 
 test "the baseline is learned from the first 15 changes each way" {
-  var button = watching(Input { bit: 0 })
-  _ = operate(edit button, 28, 2ms, 1ms)
+  var button = watching(plain)
+  _ = press(edit button, 1, 14, rebound(2ms), rebound(1ms))
   expect status_of(button).baseline == BounceTimes {}
-  _ = operate(edit button, 2, 2ms, 1ms)
+  _ = press(edit button, 15, 15, rebound(2ms), rebound(1ms))
   expect status_of(button).baseline == healthy
 
-  _ = operate(edit button, 30, 3ms, 2ms)
+  _ = press(edit button, 16, 30, rebound(3ms), rebound(2ms))
   expect status_of(button).baseline == healthy
   expect status_of(button).recent_bounce == BounceTimes { turning_on: 3ms, turning_off: 2ms }
 }
 
 test "a contact is flagged once, when most of its recent changes one way are over the limit" {
   var button = watching(Input { bit: 0, method: each(Method.all), min_wait: 25ms })
-  _ = operate(edit button, 30, 2ms, 1ms)
-  expect without_edges(operate(edit button, 14, 2ms, 5ms)) == []
-  expect without_edges(operate(edit button, 100, 2ms, 5ms)) == [:flagged(:worn(0), 46s + 30ms)]
+  _ = press(edit button, 1, 15, rebound(2ms), rebound(1ms))
+  expect without_edges(press(edit button, 16, 22, rebound(2ms), rebound(5ms))) == []
+  expect without_edges(press(edit button, 23, 72, rebound(2ms), rebound(5ms)))
+    == [:flagged(:worn(0), 23.53s)]
   expect status_of(button).is_worn
 }
 
 test "wear that creeps in is flagged too" {
-  var button = watching(Input { bit: 0 })
-  for step in 0..500 { _ = operate(edit button, 2, 2ms + step * 10us, 1ms) }
+  var button = watching(plain)
+  for step in 0..500 {
+    _ = press(edit button, step, step, rebound(2ms + step * 10us), rebound(1ms))
+  }
+
   expect status_of(button).is_worn
 }
 
 test "a bounce that's exactly at the limit isn't wear" {
   var button = watching(Input { bit: 0, baseline: healthy, wear_factor: 3, wear_margin: 1ms })
-  expect without_edges(operate(edit button, 60, 7ms, 4ms)) == []
+  expect without_edges(press(edit button, 1, 30, rebound(7ms), rebound(4ms))) == []
 }
 
 test "a contact that has always bounced a lot isn't getting worse" {
-  var button = watching(Input { bit: 0 })
-  expect without_edges(operate(edit button, 100, 40ms, 0s)) == []
+  var button = watching(plain)
+  expect without_edges(press(edit button, 1, 50, rebound(40ms), rebound(0s))) == []
 }
 
 test "a given baseline finds wear from before the first run, which clears halfway back" {
   var button = watching(Input { bit: 0, min_wait: 25ms, baseline: healthy })
-  expect without_edges(operate(edit button, 30, 7ms, 1ms)) == [:flagged(:worn(0), 29s + 32ms)]
-  expect without_edges(operate(edit button, 30, 4001us, 1ms)) == []
-  expect without_edges(operate(edit button, 30, 4ms, 1ms)) == [:cleared(:worn(0), 75s + 29ms)]
+  expect without_edges(press(edit button, 1, 15, rebound(7ms), rebound(1ms)))
+    == [:flagged(:worn(0), 15.032s)]
+  expect without_edges(press(edit button, 16, 30, rebound(4001us), rebound(1ms))) == []
+  expect without_edges(press(edit button, 31, 45, rebound(4ms), rebound(1ms)))
+    == [:cleared(:worn(0), 38.029s)]
 }
 
 // Returns the flags and clears of a contact whose closing bounce grows from 2ms to 50ms. In each
 // millisecond of that bounce, it's closed for `touch`.
 fn wear_out(input: Input, touch: Duration) -> List<Event> {
-  var flickers = List<Duration>()
-  for press in 0..60 {
-    (start, bounce_ms) = (press * 1s, if press < 20 { 2 } else { 50 })
-    for ms in 0..bounce_ms {
-      flickers.extend([start + ms * 1ms, start + ms * 1ms + touch])
-    }
-
-    flickers.extend([start + bounce_ms * 1ms, start + 500ms])
-  }
-
   var button = watching(input)
-  without_edges(flip(edit button, flickers, until: 60s))
+  events = press(edit button, 0, 19, touches(2ms, touch))
+  without_edges(events + press(edit button, 20, 59, touches(50ms, touch)))
 }
 
 test "a small max_wait can hide wear from integrate, but not from settle" {
@@ -85,7 +83,7 @@ test "limits that would flag a healthy contact are refused" {
 }
 
 test "a contact that won't hold still is flagged until it does" {
-  var button = watching(Input { bit: 0 })
+  var button = watching(plain)
   flickers = List.filled_by(201, index => (index * 10, u64(1 - index % 2)))
   expect feed(edit button, flickers) == [:flagged(:chattering(0), 1010ms)]
   expect status_of(button).is_chattering
@@ -98,26 +96,19 @@ test "a negative max_burst is refused" {
 }
 
 test "wear is only cleared once both directions have recovered" {
-  var button = watching(Input { bit: 0, min_wait: 25ms }), flickers = List<Duration>()
-  for spell, bounces in [(1ms, 1ms), (6ms, 6ms), (1ms, 6ms), (1ms, 1ms)] {
-    for second in 15 * spell + 1..=15 * spell + 15 {
-      for (start, bounce) in [(second * 1s, bounces.0), (second * 1s + 500ms, bounces.1)] {
-        flickers.append(List.filled_by(bounce / 500us + 1, index => start + index * 500us))
-      }
-    }
-  }
-
-  expect without_edges(flip(edit button, flickers, until: 61s))
-    == [:flagged(:worn(0), 23.031s), :cleared(:worn(0), 53.526s)]
+  var button = watching(Input { bit: 0, min_wait: 25ms })
+  (short, long) = (steady(1ms), steady(6ms))
+  events = press(edit button, 1, 15, short, short)
+    + press(edit button, 16, 30, long, long)
+    + press(edit button, 31, 45, short, long)
+    + press(edit button, 46, 60, short, short)
+  expect without_edges(events) == [:flagged(:worn(0), 23.031s), :cleared(:worn(0), 53.526s)]
 }
 
 test "a burst that ends gives its edge, then its chatter's clear, and then its flag for wear" {
   var button =
     watching(Input { bit: 0, max_burst: 15ms, baseline: BounceTimes { turning_on: 1ms } })
-  flickers = List
-    .filled_by(15, index => (index + 1) * 1s)
-    .flat_map(at => [at, at + 10ms, at + 20ms, at + 500ms])
-  expect flip(edit button, flickers, until: 16s).last_items(5) == [
+  expect press(edit button, 1, 15, rebound(20ms)).last_items(5) == [
     :flagged(:chattering(0), 15.02s),
     on(0, 15s, 15.045s),
     :cleared(:chattering(0), 15.045s),

@@ -1,22 +1,13 @@
 // How far a learned baseline lets a bounce grow, when the first readings of it varied.
 
 import debounce { BounceTimes, Debouncer, Event, Input, Method }
-import ./helpers { edge_dates, press, restart, status_of, watching, without_edges }
+import ./helpers { edge_dates, plain, restart, status_of, watching, without_edges }
+import ./presses { clean, press, presses, steady }
 
-const plain = Input { bit: 0 }
-
-// Polls bit 0 through 100 presses, one in each period. Each flickers at the same offsets from its
-// start, and is released cleanly after 500ms.
-fn poll(
-  edit button: Debouncer,
-  interval: Duration,
-  period: Duration,
-  offsets: [Duration],
-) -> List<Event> {
-  starts = List.filled_by(100, index => (index + 1) * period)
-  flickers = starts.flat_map(start => offsets.map(offset => start + offset) + [start + 500ms])
+// Reads bit 0 at intervals, as it goes through some flickers, until a second after the last.
+fn poll(edit button: Debouncer, interval: Duration, flickers: [Duration]) -> List<Event> {
   var events = List<Event>(), now = 0s, seen = 0
-  while now < 101 * period {
+  while now < flickers[flickers.size - 1] + 1s {
     now += interval
     while flickers.get(seen) is some(at) and at <= now { seen += 1 }
     events.append(button.update(now, u64(seen % 2)))
@@ -27,7 +18,7 @@ fn poll(
 
 test "a healthy switch isn't flagged, though polling only sometimes sees its bounce" {
   var button = watching(Input { bit: 0, method: each(Method.all) })
-  events = poll(edit button, 1ms, 1.0001s, [0s, 500us, 3ms])
+  events = poll(edit button, 1ms, presses(1, 100, [0s, 500us, 3ms], period: 1.0001s))
   expect without_edges(events) == [] and edge_dates(events).size == 200
   expect status_of(button).baseline.turning_on == 0s
 }
@@ -35,17 +26,19 @@ test "a healthy switch isn't flagged, though polling only sometimes sees its bou
 test "nor is one that's polled more slowly, with the settings that the README advises" {
   var button =
     watching(Input { bit: 0, method: each(Method.all), min_wait: 10ms, wear_margin: 10ms })
-  expect without_edges(poll(edit button, 5ms, 1.0005s, [0s, 2.5ms, 15ms])) == []
+  events = poll(edit button, 5ms, presses(1, 100, [0s, 2.5ms, 15ms], period: 1.0005s))
+  expect without_edges(events) == []
 }
 
 // Returns the flags and clears of a switch whose first 15 presses are clean, but for a few of 3ms.
 // Then it has 15 each of 5ms, 6ms, 3ms and 2ms.
 fn wear_and_recover(input: Input, rough_count: Int) -> List<Event> {
   var button = watching(input)
-  var events = press(edit button, 1, rough_count, 3ms) + press(edit button, rough_count + 1, 15, 0s)
+  var events =
+    press(edit button, 1, rough_count, steady(3ms)) + press(edit button, rough_count + 1, 15, clean)
   expect status_of(button).baseline.turning_on == 0s
   for index, bounce in [5ms, 6ms, 3ms, 2ms] {
-    events.append(press(edit button, 16 + 15 * index, 30 + 15 * index, bounce))
+    events.append(press(edit button, 16 + 15 * index, 30 + 15 * index, steady(bounce)))
   }
 
   without_edges(events)
@@ -64,7 +57,7 @@ test "two long bounces don't raise it, and none do if a baseline is given" {
 
 test "the raised limit outlasts a restart" {
   var button = watching(plain)
-  _ = press(edit button, 1, 3, 3ms) + press(edit button, 4, 30, 0s)
+  _ = press(edit button, 1, 3, steady(3ms)) + press(edit button, 4, 30, clean)
   expect restart(edit button, [plain], 0) == []
-  expect without_edges(press(edit button, 1, 15, 5ms)) == []
+  expect without_edges(press(edit button, 1, 15, steady(5ms))) == []
 }

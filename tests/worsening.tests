@@ -1,38 +1,19 @@
 // A contact that's flagged as worn, and goes on getting worse.
 
-import debounce { Debouncer, Event, Input, Method }
-import ./helpers { flip, status_of, watching, without_edges }
+import debounce { Input, Method }
+import ./helpers { status_of, watching, without_edges }
+import ./presses { press, touches }
 
 const integrating = Input { bit: 0, method: :integrate }
 
-// Presses bit 0 on each whole second from `first` to `last`, and returns the flags and clears. In
-// each millisecond of its bounce, it's closed for `touch`. It's released cleanly after 500ms.
-fn press_roughly(
-  edit button: Debouncer,
-  first: Int,
-  last: Int,
-  bounce_ms: Int,
-  touch: Duration = 100us,
-) -> List<Event> {
-  var flickers = List<Duration>()
-  for second in first..=last {
-    for ms in 0..bounce_ms {
-      flickers.extend([second * 1s + ms * 1ms, second * 1s + ms * 1ms + touch])
-    }
-
-    flickers.extend([second * 1s + bounce_ms * 1ms, second * 1s + 500ms])
-  }
-
-  without_edges(flip(edit button, flickers, until: last * 1s + 900ms))
-}
-
 test "integrate keeps the flag of a contact whose bounce outgrows one burst, until it recovers" {
   var button = watching(integrating)
-  expect press_roughly(edit button, 1, 15, 1) == []
-  expect press_roughly(edit button, 16, 30, 10) == [:flagged(:worn(0), 24.02775s)]
-  expect press_roughly(edit button, 31, 130, 32) == []
+  expect without_edges(press(edit button, 1, 15, touches(1ms))) == []
+  expect without_edges(press(edit button, 16, 30, touches(10ms))) == [:flagged(:worn(0), 24.02775s)]
+  expect without_edges(press(edit button, 31, 130, touches(32ms))) == []
   expect status_of(button).changes == 260 and status_of(button).recent_bounce.turning_on == 10ms
-  expect press_roughly(edit button, 131, 145, 1) == [:cleared(:worn(0), 138.009474s)]
+  expect without_edges(press(edit button, 131, 145, touches(1ms)))
+    == [:cleared(:worn(0), 138.009474s)]
 }
 
 type LongerMs = Int where 10 <= it <= 200
@@ -42,10 +23,11 @@ test "a worn contact is never cleared while its bounce is as long as when it was
   spells: [(LongerMs, TouchMicros); 3],
 ) {
   var button = watching(Input { bit: 0, method: each(Method.all) })
-  events = press_roughly(edit button, 1, 15, 1) + press_roughly(edit button, 16, 30, 10)
-  expect events is [:flagged(:worn(0), _)]
+  events = press(edit button, 1, 15, touches(1ms)) + press(edit button, 16, 30, touches(10ms))
+  expect without_edges(events) is [:flagged(:worn(0), _)]
   for index, (bounce_ms, touch) in spells {
     first = 31 + 10 * index
-    expect press_roughly(edit button, first, first + 9, bounce_ms, touch * 1us) == []
+    bounce = touches(bounce_ms * 1ms, touch * 1us)
+    expect without_edges(press(edit button, first, first + 9, bounce)) == []
   }
 }
