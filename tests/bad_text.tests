@@ -115,7 +115,7 @@ test "a history that no run could have saved is refused, though its checksum is 
   expect resume(History { ..history, inputs: [saved, saved] }.to_text()) fails BadText {}
 }
 
-test "so is a third longest bounce that's below its baseline" {
+test "a text whose third longest bounce is below its baseline is refused" {
   var wear = Wear.new()
   for change in 0..30 {
     wear.record(plain, true, if change < 3 { 3ms } else { 1ms })
@@ -127,7 +127,7 @@ test "so is a third longest bounce that's below its baseline" {
   expect resume(forge(contents.replace(bytes.encode(3ms), bytes.encode(999us)))) fails BadText {}
 }
 
-test "so is a list of faults that no run could have given" {
+test "a text whose faults no run could have given is refused" {
   faults: List<Fault> = each(
     [],
     [:worn(0), :worn(0)],

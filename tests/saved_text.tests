@@ -103,7 +103,7 @@ test "a baseline that was given to version 1 counts as learned" {
   expect button.faults() == [:worn(0)]
 }
 
-test "so it does if it was saved before 15 changes, until the switch is replaced" {
+test "a baseline that version 1 saved before 15 changes applies until the switch is replaced" {
   var button = resumed(version_1_given, each(0, 1))
   expect without_edges(press(edit button, 1, 15, steady(5ms))) == [:flagged(:worn(0), 15.014s)]
   expect status_of(button).baseline.turning_on == 1ms
