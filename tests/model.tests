@@ -1,14 +1,10 @@
-// Compares the package with a slow model, which has no deadlines or shortcuts, and looks at every
-// input on every tick. A tick is a microsecond.
+// A slow model of the package, which has no deadlines or shortcuts, and looks at every input on
+// every tick. It shares no code with the package. against_model.tests compares the two.
 
-import debounce {
-  BounceTimes, Burst, Debouncer, Edge, Event, Fault, Input, Method, NotAnInput, Pair, Relation,
-  Status,
-}
-import random
-import ./helpers { restart, status_of }
+import debounce { BounceTimes, Burst, Edge, Event, Fault, Input, Pair, Status }
+import ./recordings { Recording, Sample }
 
-data ModelInput {
+pub data ModelInput {
   input: Input,
   raw: Bool,
   level: Bool,
@@ -41,7 +37,7 @@ fn ModelInput.new(input: Input, level: Bool) -> ModelInput {
   ModelInput { input, raw: level, level, aim }
 }
 
-fn ModelInput.replace_switch(edit self, tick: Int) -> List<Event> {
+pub fn ModelInput.replace_switch(edit self, tick: Int) -> List<Event> {
   var events = List<Event>(), fresh = ModelInput.new(@input, @raw)
   announce(:worn(@input.bit), @is_worn.has(true), false, tick, edit events)
   announce(:chattering(@input.bit), @is_chattering, false, tick, edit events)
@@ -161,7 +157,7 @@ fn ModelInput.baseline(self, way: Int) -> Duration? {
   @bounces[way].first_items(15).sorted()[7] * 1us
 }
 
-fn ModelInput.status(self) -> Status {
+pub fn ModelInput.status(self) -> Status {
   Status {
     is_on: @level,
     is_bouncing: @flickers.size > 0,
@@ -177,7 +173,7 @@ fn ModelInput.status(self) -> Status {
 }
 
 // `ticks_apart` is for how many whole ticks in a row the contacts have disagreed.
-data ModelPair { pair: Pair, ticks_apart: Int = 0, is_flagged: Bool = false }
+pub data ModelPair { pair: Pair, ticks_apart: Int = 0, is_flagged: Bool = false }
 
 fn ModelPair.is_apart(self, inputs: [ModelInput]) -> Bool {
   on_count = inputs.count(each => each.level and [@pair.first, @pair.second].has(each.input.bit))
@@ -200,14 +196,9 @@ fn level_in(word: u64, input: Input) -> Bool {
   is_low == input.is_active_low
 }
 
-data Sample { tick: Int, word: u64 }
+pub data Model { inputs: List<ModelInput>, pairs: List<ModelPair>, tick: Int = 0 }
 
-// Some settings, a first word, and then at least one sample for each tick from 0.
-data Recording { inputs: List<Input>, pairs: List<Pair>, first_word: u64, samples: List<Sample> }
-
-data Model { inputs: List<ModelInput>, pairs: List<ModelPair>, tick: Int = 0 }
-
-fn Model.new(recording: Recording) -> Model {
+pub fn Model.new(recording: Recording) -> Model {
   inputs =
     recording.inputs.map(input => ModelInput.new(input, level_in(recording.first_word, input)))
   Model { inputs, pairs: recording.pairs.map(pair => ModelPair { pair }) }
@@ -215,7 +206,7 @@ fn Model.new(recording: Recording) -> Model {
 
 // Starts the next recording from what this one left, and reads its first word. `faults` is as the
 // old run listed them.
-fn Model.restart(edit self, recording: Recording, faults: [Fault]) -> List<Event> {
+pub fn Model.restart(edit self, recording: Recording, faults: [Fault]) -> List<Event> {
   var next = Model.new(recording), kept = Set<Fault>()
   for edit fresh in next.inputs {
     saved = @inputs.first_where(each => each.input.bit == fresh.input.bit) else continue
@@ -255,7 +246,7 @@ fn Model.restart(edit self, recording: Recording, faults: [Fault]) -> List<Event
 
 // Lets a tick pass if the sample is from the next one, and then reads its word. Pairs are judged at
 // each stage.
-fn Model.update(edit self, sample: Sample) -> List<Event> {
+pub fn Model.update(edit self, sample: Sample) -> List<Event> {
   Sample { tick, word } = sample
   var events = List<Event>()
   if tick > @tick {
@@ -275,7 +266,7 @@ fn Model.update(edit self, sample: Sample) -> List<Event> {
 }
 
 // Returns events in the order that one call gives them.
-fn Model.in_order(self, events: [Event]) -> List<Event> {
+pub fn Model.in_order(self, events: [Event]) -> List<Event> {
   events.sorted_by(event => (event.confirmed_at(), @place_in_list(event)))
 }
 
@@ -296,255 +287,4 @@ fn Model.place_in_list(self, event: Event) -> Int {
   }
 
   place else panic("each event is from an input or a pair")
-}
-
-fn random_input(edit rng: random.Rng, bit: Int) -> Input {
-  min_wait = rng.between(1, 4)
-  max_wait = min_wait + rng.below(12)
-  baseline = BounceTimes {
-    turning_on: if rng.chance(0.5) { 1us } else { none },
-    turning_off: if rng.chance(0.3) { 2us } else { none },
-  }
-
-  Input {
-    bit,
-    method: Method.all[rng.below(3)],
-    is_active_low: rng.chance(0.5),
-    min_wait: min_wait * 1us,
-    max_wait: max_wait * 1us,
-    first_wait: if rng.chance(0.5) { min_wait * 1us } else { none },
-    baseline,
-    wear_factor: rng.between(1, 2),
-    wear_margin: rng.below(3) * 1us,
-    max_burst: rng.below(40) * 1us,
-  }
-}
-
-// The noise comes in spells, from nearly still to constant. Bit 9 isn't an input. A quarter of the
-// samples are followed by another at the same time.
-fn random_recording(seed: Int) -> Recording {
-  var rng = random.new(seed)
-  inputs = [63, 0, 5].map(bit => random_input(edit rng, bit))
-  pairs = [(0, 63), (5, 0)].map(((first, second)) => {
-    Pair { first, second, should_be: Relation.all[rng.below(2)], timeout: rng.between(1, 30) * 1us }
-  })
-
-  first_word = rng.next()
-  var samples = List<Sample>(), word = first_word, tick = 0
-  for spell in 1..=20 {
-    flicker_odds = rng.between(2, 30)
-    while tick < spell * 150 {
-      for bit in [0, 5, 9, 63] {
-        if rng.below(flicker_odds) == 0 { word ^= u64(1) << bit }
-      }
-
-      samples.push(Sample { tick, word })
-      if rng.chance(0.75) { tick += 1 }
-    }
-  }
-
-  Recording { inputs, pairs, first_word, samples }
-}
-
-const recording_count = 200
-
-type Sampling = every_tick | changes_and_deadlines | changes_only
-
-// A program that uses the package, with the model's events that it has yet to hear of.
-type Caller { sampling: Sampling, debouncer: Debouncer, unheard: List<Event> = [] }
-
-test "each sample gives the model's events, statuses and faults, however often the word is sampled" {
-  set_time_limit(120s)
-  recording = random_recording(each(0..recording_count))
-  Recording { inputs, pairs, first_word, samples } = recording
-  var model = Model.new(recording), faults = Set<Fault>()
-  var callers = Sampling.all.map(sampling => {
-    Caller { sampling, debouncer: Debouncer.new(inputs, 0s, first_word, pairs) }
-  })
-
-  for index, sample in samples {
-    (now, word) = (sample.tick * 1us, sample.word)
-    events = model.update(sample)
-    follow_faults(edit faults, events)
-    is_needed = word != (samples.get(index - 1)?.word else first_word) or index == samples.size - 1
-    for edit caller in callers {
-      caller.unheard.extend(events)
-      is_sampled = match caller.sampling {
-        :every_tick => true
-        :changes_and_deadlines => is_needed or caller.debouncer.next_deadline == now
-        :changes_only => is_needed
-      }
-
-      if is_sampled {
-        expect caller.debouncer.update(now, word) == model.in_order(caller.unheard)
-        caller.unheard.clear()
-        expect_state(caller.debouncer, model, faults)
-      }
-
-      // A caller that keeps to the deadlines hears of everything at once.
-      expect caller.sampling is :changes_only or caller.unheard == []
-    }
-  }
-}
-
-// Returns part of a recording, with most of its inputs and pairs, listed in any order.
-fn random_run(edit rng: random.Rng) -> Recording {
-  var run = random_recording(rng.below(1 << 32))
-  run.samples.truncate(rng.below([2, 20, 1000, 1000][rng.below(4)]))
-  run.inputs = run.inputs.filter(_ => rng.chance(0.93))
-  bits = run.inputs.map(input => input.bit)
-  run.pairs =
-    run.pairs.filter(pair => bits.has(pair.first) and bits.has(pair.second) and rng.chance(0.9))
-  rng.shuffle(edit run.inputs)
-  rng.shuffle(edit run.pairs)
-  run
-}
-
-test "restarts at any moment, with any new settings, give the model's events, statuses and faults" {
-  set_time_limit(120s)
-  var rng = random.new(each(0..60)), faults = Set<Fault>()
-  var debouncer = Debouncer.new([], 0s, 0), model = Model { inputs: [], pairs: [] }
-  for _ in 0..16 {
-    run = random_run(edit rng)
-    expected = model.restart(run, debouncer.faults())
-    expect restart(edit debouncer, run.inputs, run.first_word, run.pairs) == expected
-    follow_faults(edit faults, expected)
-    expect_state(debouncer, model, faults)
-    for sample in run.samples {
-      events = model.update(sample)
-      expect debouncer.update(sample.tick * 1us, sample.word) == model.in_order(events)
-      follow_faults(edit faults, events)
-      expect_state(debouncer, model, faults)
-    }
-  }
-}
-
-test "replacements at any moment, among restarts, give the model's events, statuses and faults" {
-  set_time_limit(120s)
-  var rng = random.new(1), faults = Set<Fault>(), cleared = Set<Fault>()
-  var debouncer = Debouncer.new([], 0s, 0), model = Model { inputs: [], pairs: [] }
-  for round in 0..600 {
-    run = random_run(edit rng)
-    expected = model.restart(run, debouncer.faults())
-    expect restart(edit debouncer, run.inputs, run.first_word, run.pairs) == expected
-    follow_faults(edit faults, expected)
-
-    // Some switches are replaced again within a burst, and others last long enough to wear out.
-    replacement_odds = [3, 50, 5000][min(round / 100, 2)]
-    for sample in run.samples {
-      events = model.update(sample)
-      expect debouncer.update(sample.tick * 1us, sample.word) == model.in_order(events)
-      follow_faults(edit faults, events)
-      bit = [0, 5, 9, 63][rng.below(4)]
-      if rng.below(if faults.has(:worn(bit)) { 10 } else { replacement_odds }) == 0 {
-        clears = replace_in_both(edit debouncer, edit model, bit)
-        follow_faults(edit faults, clears)
-        for event in clears {
-          if event is :cleared(fault, _) { cleared.add(fault) }
-        }
-      }
-
-      expect_state(debouncer, model, faults)
-    }
-  }
-
-  expect cleared.has(:worn(0)) and cleared.has(:chattering(0))
-}
-
-fn replace_in_both(edit debouncer: Debouncer, edit model: Model, bit: Int) -> List<Event> {
-  index = model.inputs.find_where(each => each.input.bit == bit) else {
-    expect debouncer.replace_switch(bit) fails NotAnInput { .. }
-    return []
-  }
-
-  events = model.inputs[index].replace_switch(model.tick)
-  expect debouncer.replace_switch(bit) == events
-  events
-}
-
-// Passes in a recording's samples, on a clock that starts at some time, and returns their events.
-fn play(edit debouncer: Debouncer, samples: [Sample], start: Duration) -> List<Event> {
-  var events = List<Event>()
-  for sample in samples {
-    events.append(debouncer.update(start + sample.tick * 1us, sample.word))
-  }
-
-  events
-}
-
-fn shifted(event: Event, shift: Duration) -> Event {
-  match event {
-    :edge(edge) => :edge(Edge {
-      ..edge,
-      started_at: edge.started_at + shift,
-      confirmed_at: edge.confirmed_at + shift,
-    })
-    :flagged(fault, at) => :flagged(fault, at + shift)
-    :cleared(fault, at) => :cleared(fault, at + shift)
-  }
-}
-
-test "quiet restarts change no later event" {
-  set_time_limit(120s)
-  Recording { inputs, pairs, first_word, samples } = random_recording(each(0..recording_count))
-  stillness = (inputs.map(input => input.max_wait).max() else 0s) + 1us
-  var unbroken = Debouncer.new(inputs, 0s, first_word, pairs), restarted = copy unbroken
-  var now = 0s, shift = 0s
-  for index, spell in samples.chunks(40) {
-    // Each spell of noise starts at the very instant of the restart before it.
-    start = now - spell[0].tick * 1us
-    last = spell[spell.size - 1]
-    var events = play(edit unbroken, spell, start)
-    now = start + last.tick * 1us + stillness
-    events.append(unbroken.update(now, last.word))
-    while unbroken.next_deadline is some(deadline) {
-      now = deadline
-      events.append(unbroken.update(now, last.word))
-    }
-
-    expect play(edit restarted, spell, start + shift) + restarted.update(now + shift, last.word)
-      == events.map(event => shifted(event, shift))
-
-    shift = [0s, -5s, 24h, Duration.from_ms(Int.min_value()) - now][index % 4]
-    (resumed, caused) = Debouncer.resume(restarted.save(), inputs, now + shift, last.word, pairs)
-    expect caused == [] and resumed.faults() == unbroken.faults()
-    restarted = resumed
-  }
-}
-
-fn expect_state(debouncer: Debouncer, model: Model, faults: Set<Fault>) {
-  listed = debouncer.faults()
-  expect listed.size == faults.size and Set.of(listed) == faults
-  for input in model.inputs {
-    expect status_of(debouncer, input.input.bit) == input.status()
-  }
-}
-
-fn follow_faults(edit faults: Set<Fault>, events: [Event]) {
-  for event in events {
-    if event is :flagged(fault, _) { faults.add(fault) }
-    if event is :cleared(fault, _) { faults.swap_remove(fault) }
-  }
-}
-
-test "the recordings reach every kind of fault, clear it, and flag a pair again at once" {
-  set_time_limit(120s)
-  var cleared = Set<Fault>(), came_straight_back = Set<Fault>()
-  for seed in 0..recording_count {
-    recording = random_recording(seed)
-    var model = Model.new(recording), cleared_at = Map<Fault, Duration>()
-    for sample in recording.samples {
-      for event in model.update(sample) {
-        if event is :cleared(fault, at) { cleared_at[fault] = at }
-        if event is :flagged(fault, at) and cleared_at.get(fault) == at {
-          came_straight_back.add(fault)
-        }
-      }
-    }
-
-    cleared.extend(cleared_at.keys())
-  }
-
-  expect cleared.has(:worn(0)) and cleared.has(:chattering(0)) and cleared.has(:disagreeing(0, 63))
-  expect came_straight_back.has(:disagreeing(0, 63))
 }

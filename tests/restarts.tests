@@ -1,8 +1,9 @@
 // What an input keeps across a restart.
 
-import debounce { BounceTimes, Burst, Debouncer, Input }
+import debounce { BounceTimes, Burst, Debouncer, Edge, Event, Input }
 import ./helpers { feed, flip, off, on, plain, restart, status_of, watching, without_edges }
 import ./presses { press, rebound, starting_at, steady }
+import ./recordings { Recording, Sample, random_recording, recording_count }
 
 const eager = Input { bit: 0, method: :eager }
 
@@ -154,4 +155,54 @@ test "a saved level means on or off, whichever way up the bit is now read" {
   var button = watching(eager)
   expect restart(edit button, [Input { ..eager, is_active_low: true }], 1) == []
   expect restart(edit button, [eager], 1) == [on(0, 0s, 0s)]
+}
+
+// Passes in a recording's samples, on a clock that starts at some time, and returns their events.
+fn play(edit debouncer: Debouncer, samples: [Sample], start: Duration) -> List<Event> {
+  var events = List<Event>()
+  for sample in samples {
+    events.append(debouncer.update(start + sample.tick * 1us, sample.word))
+  }
+
+  events
+}
+
+fn shifted(event: Event, shift: Duration) -> Event {
+  match event {
+    :edge(edge) => :edge(Edge {
+      ..edge,
+      started_at: edge.started_at + shift,
+      confirmed_at: edge.confirmed_at + shift,
+    })
+    :flagged(fault, at) => :flagged(fault, at + shift)
+    :cleared(fault, at) => :cleared(fault, at + shift)
+  }
+}
+
+test "quiet restarts change no later event" {
+  set_time_limit(120s)
+  Recording { inputs, pairs, first_word, samples } = random_recording(each(0..recording_count))
+  stillness = (inputs.map(input => input.max_wait).max() else 0s) + 1us
+  var unbroken = Debouncer.new(inputs, 0s, first_word, pairs), restarted = copy unbroken
+  var now = 0s, shift = 0s
+  for index, spell in samples.chunks(40) {
+    // Each spell of noise starts at the very instant of the restart before it.
+    start = now - spell[0].tick * 1us
+    last = spell[spell.size - 1]
+    var events = play(edit unbroken, spell, start)
+    now = start + last.tick * 1us + stillness
+    events.append(unbroken.update(now, last.word))
+    while unbroken.next_deadline is some(deadline) {
+      now = deadline
+      events.append(unbroken.update(now, last.word))
+    }
+
+    expect play(edit restarted, spell, start + shift) + restarted.update(now + shift, last.word)
+      == events.map(event => shifted(event, shift))
+
+    shift = [0s, -5s, 24h, Duration.from_ms(Int.min_value()) - now][index % 4]
+    (resumed, caused) = Debouncer.resume(restarted.save(), inputs, now + shift, last.word, pairs)
+    expect caused == [] and resumed.faults() == unbroken.faults()
+    restarted = resumed
+  }
 }
