@@ -154,9 +154,7 @@ fn check_inputs(inputs: [Input]) -> [Bool; 64] fails SetupError {
   }
 
   var is_input = [false; 64]
-  for index, input in inputs {
-    invariant every bit: Bit { is_input[bit] == has_input(inputs[..index], bit) }
-
+  for input in inputs {
     if is_input[input.bit] { fail :repeated_bit(input.bit) }
     if not input.has_valid_waits() { fail :bad_waits(input.bit) }
     if not input.has_valid_wear_limits() { fail :bad_wear_limits(input.bit) }

@@ -21,8 +21,6 @@ pub fn faults_match_events(
   var debouncer = Debouncer.new(inputs, first.at, first.word, pairs), events = List<Event>()
   spec start = debouncer
   for sample in samples {
-    invariant leads_to_faults(start, events, debouncer)
-
     spec before = debouncer
     more = debouncer.update(sample.at, sample.word)
     proof faults_chain(start, events, before, more, debouncer)

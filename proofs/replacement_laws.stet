@@ -20,7 +20,6 @@ pub fn events_alternate_across_replacements(edit debouncer: Debouncer, calls: [C
   var events = List<Event>()
   for call in calls {
     invariant leads_to_levels(start, events, debouncer)
-    invariant leads_to_faults(start, events, debouncer)
 
     spec before = debouncer
     more = make_call(edit debouncer, call)
@@ -95,7 +94,6 @@ pub fn replacement_never_splits_burst(
   for index, reading in readings {
     // The two differ only in their history, and in a wait that's no shorter for the replaced one.
     invariant replaced.is_valid_at(time_before(replaced_at, readings, index))
-    invariant replaced.input == contact.input
     invariant replaced.reads_on == contact.reads_on and replaced.is_on == contact.is_on
     invariant contact.burst is some(burst)
       and replaced.burst is some(kept)

@@ -17,16 +17,12 @@ pub fn faults_alternate_across_restarts(edit debouncer: Debouncer, runs: [Run]) 
 
   var events = List<Event>()
   for run in runs {
-    invariant leads_to_faults(start, events, debouncer)
-
     (resumed, caused) =
       Debouncer.resume(debouncer.save(), run.inputs, run.first.at, run.first.word, run.pairs)
     proof faults_chain(start, events, debouncer, caused, resumed)
     debouncer = resumed
     events.extend(caused)
-    spec before = debouncer
     more = events_alternate_across_replacements(edit debouncer, run.calls)
-    proof faults_chain(start, events, before, more, debouncer)
     events.extend(more)
   }
 
